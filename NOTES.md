@@ -1,0 +1,15 @@
+# Notes
+
+## Open questions about the spec
+- **Which coordinates?** The spec speaks of half-planes, so they're x and y on a flat map, all in one unit. Nothing is projected. Longitude and latitude can be given as x and y, but a line is then straight in degrees, and isn't a great circle.
+- **Does a station on the line count as on the side?** Yes, on both sides. That makes depth the size of the smallest outage that leaves the point outside the hull. So a point on the hull's edge, or at a working station, is still surrounded.
+- **Which outages are named?** Only a point's smallest ones, since any outage that includes one of those exposes it too.
+- **What ranks sites after the worst depth?** Fewer fault points left at that depth, then more fault points deepened, then the order of the file.
+
+## Rules that must always hold
+1. A point's depth is exactly the fewest stations on one side of any line through it, even when stations line up or share a position.
+2. Each listed outage really leaves its point outside the hull of the remaining stations.
+3. No smaller outage than the listed ones exposes that point, and none of the same size is left out.
+4. The region of depth k holds all the ground that stays surrounded after any k - 1 stations fail, and no other ground.
+5. Every new site is ranked once, and never below a site that leaves the worst fault point shallower.
+6. A coordinate is never rounded, and a row is never skipped: input that can't be taken exactly is refused.
