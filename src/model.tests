@@ -14,3 +14,57 @@ pub fn place(cell: Cell, scale: Int = 1) -> Point { at(cell.x * scale, cell.y * 
 pub fn place_all(cells: [Cell], scale: Int = 1) -> List<Point> {
   cells.map(cell => place(cell, scale))
 }
+
+// The depth of a point among stations, all on the grid of cells. Two directions on that grid always
+// have their sum between them, so these normals give every way that a line can split the stations.
+pub fn depth(stations: [Point], point: Point) -> Int {
+  var fewest = stations.size
+  for a in -8..=8 {
+    for b in -8..=8 {
+      on_side = stations.count(other => a * (other.x - point.x) + b * (other.y - point.y) >= 0)
+      fewest = min(fewest, on_side)
+    }
+  }
+
+  fewest
+}
+
+// A point is in the hull if some triangle of the corners holds it, though that may be a flat one.
+pub fn is_in_hull(corners: [Point], point: Point) -> Bool {
+  for i, a in corners {
+    for j in i..corners.size {
+      if corners[j..].any(c => is_in_triangle(a, corners[j], c, point)) { return true }
+    }
+  }
+
+  false
+}
+
+fn is_in_triangle(a: Point, b: Point, c: Point, point: Point) -> Bool {
+  turns = [turn(a, b, point), turn(b, c, point), turn(c, a, point)]
+  (turns.all(area => area >= 0) or turns.all(area => area <= 0))
+    and min(a.x, min(b.x, c.x)) <= point.x <= max(a.x, max(b.x, c.x))
+    and min(a.y, min(b.y, c.y)) <= point.y <= max(a.y, max(b.y, c.y))
+}
+
+pub fn turn(a: Point, b: Point, c: Point) -> i128 {
+  i128(b.x - a.x) * (c.y - a.y) - i128(b.y - a.y) * (c.x - a.x)
+}
+
+// Tries every outage, smallest first, and returns the first size's that expose the point, sorted.
+pub fn smallest_outages(stations: [Point], point: Point) -> List<List<Size>> {
+  indexes = List.filled_by(stations.size, index => Size(index))
+  for size in 0..=stations.size {
+    var found = List<List<Size>>()
+    for mask in 0..(1 << stations.size) {
+      failed = indexes.filter(index => ((mask >> index) & 1) == 1)
+      if failed.size != size { continue }
+      working = indexes.filter(index => not failed.has(index)).map(index => stations[index])
+      if not is_in_hull(working, point) { found.push(failed) }
+    }
+
+    if not found.is_empty() { return found.sorted() }
+  }
+
+  panic("nothing is surrounded once every station has failed")
+}
