@@ -1,0 +1,75 @@
+// Reads stations, fault points and sites, which are all CSV with the columns name, x and y.
+import csv
+import unicode
+import ./plane { Coordinate, Point }
+import ./units
+
+pub data Place { name: Text, point: Point }
+
+// A fault's points share its name. A station or a site is known by its name alone.
+pub type Names = unique | shared
+
+pub type Problem =
+  | no_rows
+  | missing_column(Text)
+  | bad_name(line: Size)
+  | repeated_name(line: Size, first_line: Size)
+  | bad_coordinate(line: Size, column: Text)
+
+pub Problem is Shown {
+  fn text(self) -> LogLine {
+    match self {
+      :no_rows => "there are no rows below the header"
+      :missing_column(column) => "the header has no column {column} (it needs name, x and y)"
+      :bad_name(line) => "line {line}: the name is blank or has a control character"
+      :repeated_name(line, first_line) => "line {line}: line {first_line} already has this name"
+      :bad_coordinate(line, column) =>
+        "line {line}: {column} must be a number from -1e9 to 1e9, with at most 9 decimal places"
+    }
+  }
+}
+
+// Returns a place for each row, and at least one.
+pub fn parse(text: Str, names: Names) -> List<Place> {
+  var reader = csv.named_reader(text, ',')
+  reader.rename_columns(column => column.trim().lower_ascii())
+  name_column = find_column(reader.names, "name")
+  x_column = find_column(reader.names, "x")
+  y_column = find_column(reader.names, "y")
+
+  var places = List<Place>(), first_lines = Map<Text, Size>()
+  while reader.next() {
+    name = read_name(reader, name_column)
+    first_line = first_lines.get_or_insert(name, reader.line)
+    if names is :unique and first_line != reader.line {
+      fail Problem.repeated_name(reader.line, first_line)
+    }
+
+    point = Point { x: read_coordinate(reader, x_column), y: read_coordinate(reader, y_column) }
+    places.push(Place { name, point })
+  }
+
+  if places.is_empty() { fail Problem.no_rows }
+  places
+}
+
+pub fn points(places: [Place]) -> List<Point> { places.map(place => place.point) }
+
+fn find_column(header: [Text], name: Str) -> Size {
+  header.find_where(column => column == name) else fail Problem.missing_column(name)
+}
+
+// An accent can be typed in two ways, which mustn't make two names.
+fn read_name(reader: csv.Reader, column: Size) -> Text {
+  name = unicode.nfc(unicode.trim(reader.row[column]))
+  if name.is_empty() or name.chars.any(char => char.is_unsafe_to_print()) {
+    fail Problem.bad_name(reader.line)
+  }
+
+  name
+}
+
+fn read_coordinate(reader: csv.Reader, column: Size) -> Coordinate {
+  units.read(reader.row[column].trim())
+    else fail Problem.bad_coordinate(reader.line, reader.names[column])
+}

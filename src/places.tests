@@ -1,0 +1,37 @@
+import ./model { at }
+
+test "columns are found by name, as a spreadsheet writes them" {
+  text = "\u{feff}Y, Name ,elevation,x\r\n2, Alder ,310,-1.5\r\n\r\n0,\"Bay, north\",,1e-9\r\n"
+  expect parse(text, :unique) == [
+    Place { name: "Alder", point: at(-1_500_000_000, 2_000_000_000) },
+    Place { name: "Bay, north", point: at(1, 0) },
+  ]
+}
+
+test "only a fault's points may share a name" {
+  text = "name,x,y\nPe\u{f1}a,0,0\nB,0,0\nPen\u{303}a,1,1\n"
+  expect parse(text, :shared).map(place => place.name) == ["Peña", "B", "Peña"]
+  expect parse(text, :unique) fails Problem.repeated_name(4, 2)
+}
+
+test "a bad file is refused, and the line is named" {
+  expect parse("", :unique) fails Problem.missing_column("name")
+  expect parse("name,x,lat\nA,1,2\n", :unique) fails Problem.missing_column("y")
+  expect parse("name,x,y\n", :unique) fails Problem.no_rows
+  expect parse("name,x,y\n ,1,2\n", :unique) fails Problem.bad_name(2)
+  expect parse("name,x,y\nA\u{1b}[2J,1,2\n", :unique) fails Problem.bad_name(2)
+  expect parse("name,x,y\nA,1,2\nB,1,\n", :unique) fails Problem.bad_coordinate(3, "y")
+  expect parse("name,x,y\nA,0.1234567891,2\n", :unique) fails Problem.bad_coordinate(2, "x")
+  expect parse("name,x,y\n{each("A,1", "A,1,5,2")}\n", :unique) fails csv.ParseError {
+    line: 2,
+    kind: :wrong_cell_count,
+  }
+}
+
+test "a damaged file is refused, or loses no row" (position: u8, byte: u8) {
+  var input = copy "name,x,y\nA,1.5,-2\n\"B, b\",3e2,4\n".bytes
+  input[Int(position) % input.size] = byte
+  text = input.utf8() else return
+  places = parse(text, :unique) catch _ { return }
+  expect places.size == 2
+}
