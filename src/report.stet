@@ -1,0 +1,56 @@
+// Writes a study as text for a terminal.
+import unicode { Align }
+import ./faults { Fault }
+import ./places { Place }
+import ./study { Study }
+import ./survey { Outage }
+import ./units
+
+pub fn write(study: Study) -> Text {
+  var sections: List<Text> = [summary(study)]
+  for fault in study.faults { sections.push(fault_section(study, fault)) }
+  sections.join("\n")
+}
+
+fn summary(study: Study) -> Text {
+  stations = study.stations.size.with_noun("station", "stations")
+  failures = study.failures.with_noun("failure", "failures")
+  "{stations}. Ground of depth {study.safe_depth()} or more stays surrounded after any {failures}.\n"
+}
+
+fn fault_section(study: Study, fault: Fault) -> Text {
+  var rows: List<List<Text>> = [["Point", "x", "y", "Depth", "Standing", "Exposed by losing"]]
+  for index, along in fault.points {
+    outages = along.outages.sorted().map(outage => outage_names(study.stations, outage))
+    rows.push(
+      [
+        "{index + 1}",
+        units.write(along.point.x),
+        units.write(along.point.y),
+        "{along.depth}",
+        faults.standing(along.depth, study.failures).label,
+      ] + outages.first_items(1)
+    )
+    for later in 1..outages.size { rows.push(["", "", "", "", "", "or {outages[later]}"]) }
+  }
+
+  standing = faults.standing(fault.depth, study.failures)
+  title = "Fault {fault.name}: depth {fault.depth}, {standing.label}"
+  section(title, rows, [:right, :right, :right, :right])
+}
+
+fn outage_names(stations: [Place], outage: Outage) -> Text {
+  if outage.is_empty() { return "(already exposed)" }
+  outage.map(index => quote_if_needed(stations[index].name)).join(", ")
+}
+
+// Without quotes, a name with a comma would read as two stations.
+fn quote_if_needed(name: Str) -> Text {
+  if name.has(',') or name.has('"') { `"` + name.replace(`"`, `""`) + `"` } else { name }
+}
+
+fn section(title: Str, rows: [List<Text>], alignments: [Align]) -> Text {
+  var text = "{title}\n"
+  for line in unicode.format_table(rows, alignments).lines() { text.add("  {line}\n") }
+  text
+}
