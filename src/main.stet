@@ -11,8 +11,9 @@ import ./study { Study }
 data Options {
   stations: cli.File,
   faults: cli.File?,   // points along faults, each with its fault's name
+  sites: cli.File?,    // possible sites for a new station, to rank by the faults
   failures: Size = 1,  // how many stations may fail at once
-}
+} where sites is none or faults is not none, "--sites needs --faults, which the sites are ranked by"
 
 Options is cli.Cli { stations as "STATIONS", failures as "-k --failures" }
 
@@ -28,7 +29,8 @@ fn read_places(file: cli.File?, names: Names) -> List<Place> {
 fn run(options: Options) {
   stations = read_places(options.stations, :unique)
   fault_rows = read_places(options.faults, :shared)
-  study = Study(stations, fault_rows, options.failures)
+  sites = read_places(options.sites, :unique)
+  study = Study(stations, fault_rows, sites, options.failures)
   io.with_stdout(add => add(report.write(study))) catch e {
     fail Failure.lost_output("the report is incomplete: {e.unquoted()}")
   }

@@ -37,6 +37,19 @@ test "each fault is reported with its depths and outages" with scenarios {
   })
 }
 
+test "sites are listed best first" with scenarios {
+  with_tool(() => {
+    write_file("sites", "name,x,y\nMiddle,2,2\nPier,9,2\n")
+    expect run_command("stations --faults faults --sites sites").stdout.ends_with("""
+      New sites (today the worst depth is 0, at 1 fault point)
+        Rank  Site    x  y  Worst depth  Points at worst  Points deepened
+           1  Pier    9  2            1                1                2
+           2  Middle  2  2            0                1                1
+
+      """)
+  })
+}
+
 test "a name with a comma can't be taken for two stations" with scenarios {
   with_tool(() => {
     write_file("stations", "name,x,y\n\"Bay, north\",2,2\nHill,2,2\n")
@@ -61,6 +74,7 @@ test "a bad command line is refused" with scenarios {
       "",
       "stations -k -1",
       "stations -k 1.5",
+      "stations --sites stations",
       "stations --faults faults --faults faults",
     ] {
       expect run_command(arguments) is CommandResult { exit_code: 2, stdout: "", .. }

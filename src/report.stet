@@ -9,6 +9,7 @@ import ./units
 pub fn write(study: Study) -> Text {
   var sections: List<Text> = [summary(study)]
   for fault in study.faults { sections.push(fault_section(study, fault)) }
+  if not study.sites.is_empty() { sections.push(ranking_section(study)) }
   sections.join("\n")
 }
 
@@ -47,6 +48,30 @@ fn outage_names(stations: [Place], outage: Outage) -> Text {
 // Without quotes, a name with a comma would read as two stations.
 fn quote_if_needed(name: Str) -> Text {
   if name.has(',') or name.has('"') { `"` + name.replace(`"`, `""`) + `"` } else { name }
+}
+
+fn ranking_section(study: Study) -> Text {
+  var rows: List<List<Text>> = [
+    ["Rank", "Site", "x", "y", "Worst depth", "Points at worst", "Points deepened"],
+  ]
+  for index, prospect in study.ranking {
+    site = study.sites[prospect.site]
+    rows.push([
+      "{index + 1}",
+      site.name,
+      units.write(site.point.x),
+      units.write(site.point.y),
+      "{prospect.worst_depth}",
+      "{prospect.points_at_worst}",
+      "{prospect.points_deepened}",
+    ])
+  }
+
+  depths = study.faults.flat_map(fault => fault.points.map(along => along.depth))
+  worst = depths.min() else panic("sites are only ranked when there are faults")
+  points = depths.count(depth => depth == worst).with_noun("fault point", "fault points")
+  title = "New sites (today the worst depth is {worst}, at {points})"
+  section(title, rows, [:right, :left, :right, :right, :right, :right, :right])
 }
 
 fn section(title: Str, rows: [List<Text>], alignments: [Align]) -> Text {

@@ -1,12 +1,31 @@
 // All that a run finds out about a network.
 import ./faults { Fault }
 import ./places { Place }
+import ./ranking { Prospect }
 
-pub data Study { stations: List<Place>, failures: Size, faults: List<Fault> }
+pub data Study {
+  stations: List<Place>,
+  sites: List<Place>,
+  failures: Size,
+  faults: List<Fault>,
+  ranking: List<Prospect>,
+}
 
-pub fn Study.new(stations: [Place], fault_rows: [Place], failures: Size) -> Study {
+pub fn Study.new(stations: [Place], fault_rows: [Place], sites: [Place], failures: Size) -> Study {
+  require sites.is_empty() or not fault_rows.is_empty()
+
   positions = places.points(stations)
-  Study { stations, failures, faults: faults.assess(positions, fault_rows, failures) }
+  Study {
+    stations,
+    sites,
+    failures,
+    faults: faults.assess(positions, fault_rows, failures),
+    ranking: if sites.is_empty() {
+      []
+    } else {
+      ranking.rank(positions, places.points(fault_rows), places.points(sites))
+    },
+  }
 }
 
 // The least depth that stays surrounded, whichever stations fail.

@@ -48,3 +48,13 @@ fn Survey.outage_from(self, start: Offset) -> Outage {
 
   outage
 }
+
+// The depth that the point would have with one more station, at `site`.
+pub fn Survey.depth_with(self, site: Point) -> Size {
+  spoke = @fan.center.to(site)
+  if @weak_starts.any(start => not start.half_turn_has(spoke)) { return @depth }
+
+  // The site also starts a half turn of its own, which it isn't in.
+  if not spoke.is_zero() and @fan.count_half_turn(spoke) == @depth { return @depth }
+  @depth + 1
+}

@@ -47,3 +47,20 @@ test "outages match trying every set of stations against the hull" (cells: Cells
   expect Survey(stations, point).smallest_outages().sorted()
     == model.smallest_outages(stations, point)
 }
+
+test "a site's effect matches the depth with that station added" (
+  cells: List<Cell>,
+  cell: Cell,
+  site: Cell,
+) {
+  (stations, point) = (model.place_all(cells), model.place(cell))
+  expect Survey(stations, point).depth_with(model.place(site))
+    == model.depth(stations + [model.place(site)], point)
+}
+
+test "beside one station, only a site straight across or at the point helps" {
+  stations = [at(1, 0)]
+  survey = Survey(stations, at(0, 0))
+  expect [at(-3, 0), at(0, 0), at(-3, 1), at(-3, -1), at(2, 0)].map(site => survey.depth_with(site))
+    == [1, 1, 0, 0, 0]
+}

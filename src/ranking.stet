@@ -1,0 +1,46 @@
+// Ranks the sites for one new station by what each would do for the fault points.
+import ./plane { Point }
+import ./survey { Survey }
+
+// The state of the fault points once a site has its station.
+pub data Prospect {
+  site: Size,  // The site's position in the list of sites.
+  worst_depth: Size,
+  points_at_worst: Size,
+  points_deepened: Size,
+}
+
+// Returns a prospect for each site, best first.
+pub fn rank(stations: [Point], fault_points: [Point], sites: [Point]) -> List<Prospect> {
+  require not fault_points.is_empty()
+
+  prospects(stations, fault_points, sites).sorted_by(prospect => {
+    (-prospect.worst_depth, prospect.points_at_worst, -prospect.points_deepened, prospect.site)
+  })
+}
+
+// Goes by fault point and not by site, so that only one survey is in memory at a time.
+fn prospects(stations: [Point], fault_points: [Point], sites: [Point]) -> List<Prospect> {
+  var found = List.filled_by(sites.size, site => {
+    Prospect { site, worst_depth: stations.size + 1, points_at_worst: 0, points_deepened: 0 }
+  })
+
+  for point in fault_points {
+    survey = Survey(stations, point)
+    found.parallel_each((site, edit prospect) => {
+      prospect.add_point(survey.depth, survey.depth_with(sites[site]))
+    })
+  }
+
+  found
+}
+
+fn Prospect.add_point(edit self, depth_before: Size, depth: Size) {
+  if depth < @worst_depth {
+    @worst_depth = depth
+    @points_at_worst = 0
+  }
+
+  if depth == @worst_depth { @points_at_worst += 1 }
+  if depth > depth_before { @points_deepened += 1 }
+}

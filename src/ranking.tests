@@ -1,0 +1,40 @@
+import ./model { Cell, Cells, at }
+
+const square = [at(0, 0), at(10, 0), at(10, 10), at(0, 10)]
+
+test "lifting the worst point outranks deepening many others" {
+  fault_points = [at(1, 4), at(1, 5), at(1, 6), at(12, 5)]
+  expect rank(square, fault_points, [at(-9, 5), at(20, 5)])[0].site == 1
+}
+
+test "sites that tie keep their order" {
+  expect rank(square, [at(5, 5)], [at(1, 2), at(1, 2), at(5, 5)]).map(found => found.site)
+    == [2, 0, 1]
+}
+
+test "the ranking matches building each site and measuring again" (
+  cells: Cells,
+  first_point: Cell,
+  more_points: Cells,
+  site_cells: Cells,
+) {
+  (stations, sites) = (model.place_all(cells), model.place_all(site_cells))
+  points = model.place_all([first_point] + more_points)
+  var expected = List<Prospect>()
+  for site, position in sites {
+    depths = points.map(point => model.depth(stations + [position], point))
+    worst_depth = depths.sorted()[0]
+    expected.push(Prospect {
+      site,
+      worst_depth,
+      points_at_worst: depths.count(depth => depth == worst_depth),
+      points_deepened: depths.sum() - points.sum(point => model.depth(stations, point)),
+    })
+  }
+
+  // The sorts are stable, so the last one counts most.
+  expected.sort_by(prospect => -prospect.points_deepened)
+  expected.sort_by(prospect => prospect.points_at_worst)
+  expected.sort_by(prospect => -prospect.worst_depth)
+  expect rank(stations, points, sites) == expected
+}
