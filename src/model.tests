@@ -68,3 +68,34 @@ pub fn smallest_outages(stations: [Point], point: Point) -> List<List<Size>> {
 
   panic("nothing is surrounded once every station has failed")
 }
+
+// Every number up to 32 divides this. So on a grid of this scale, lines through cells only cross at
+// whole coordinates.
+pub const fine_scale = 144_403_552_893_600
+
+// Returns where any two of these lines cross, within a grid of `fine_scale`.
+pub fn crossings(lines: [(Cell, Cell)]) -> List<Point> {
+  var found = List<Point>()
+  for (a, b) in lines {
+    for (c, d) in lines {
+      divisor = (b.x - a.x) * (d.y - c.y) - (b.y - a.y) * (d.x - c.x)
+      if divisor <= 0 { continue }
+      along = ((c.x - a.x) * (d.y - c.y) - (c.y - a.y) * (d.x - c.x)) * (fine_scale / divisor)
+      point = at(a.x * fine_scale + (b.x - a.x) * along, a.y * fine_scale + (b.y - a.y) * along)
+      if max(point.x.abs(), point.y.abs()) <= 2 * fine_scale { _ = found.push_unique(point) }
+    }
+  }
+
+  found
+}
+
+// Expects `corners` to be just the corners of the hull of `points`, counterclockwise.
+pub fn expect_outline(corners: [Point], points: [Point]) {
+  expect corners.all(corner => points.has(corner) and corners.count(other => other == corner) == 1)
+  expect points.all(point => is_in_hull(corners, point))
+  if corners.size < 3 { return }
+  for index, corner in corners {
+    expect turn(corner, corners[(index + 1) % corners.size], corners[(index + 2) % corners.size])
+      > 0
+  }
+}
