@@ -17,6 +17,29 @@ fn refused(message: Str) -> CommandResult {
   CommandResult { exit_code: 2, stderr: "surround: {message}\n" }
 }
 
+test "the regions and the safe ground are reported" with scenarios {
+  with_tool(() => {
+    expect run_command("stations") == CommandResult {
+      stdout: """
+        4 stations. Ground of depth 2 or more stays surrounded after any 1 failure.
+
+        Nested regions
+          Depth  Failures survived   Area  Shape
+              1                  0  16.00  4 corners
+              2                  1      0  a point
+
+        Safe ground: a point
+          x  y
+          2  2
+
+        """,
+    }
+
+    expect run_command("stations -k 0").stdout.contains("Safe ground: 4 corners\n")
+    expect run_command("stations -k {each(2, 4, 1000)}").stdout.ends_with("Safe ground: none\n")
+  })
+}
+
 test "each fault is reported with its depths and outages" with scenarios {
   with_tool(() => {
     expect run_command("stations --faults faults -k 2").stdout.ends_with("""

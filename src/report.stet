@@ -2,12 +2,13 @@
 import unicode { Align }
 import ./faults { Fault }
 import ./places { Place }
+import ./regions { Region }
 import ./study { Study }
 import ./survey { Outage }
 import ./units
 
 pub fn write(study: Study) -> Text {
-  var sections: List<Text> = [summary(study)]
+  var sections: List<Text> = [summary(study), regions_section(study), safe_ground_section(study)]
   for fault in study.faults { sections.push(fault_section(study, fault)) }
   if not study.sites.is_empty() { sections.push(ranking_section(study)) }
   sections.join("\n")
@@ -17,6 +18,35 @@ fn summary(study: Study) -> Text {
   stations = study.stations.size.with_noun("station", "stations")
   failures = study.failures.with_noun("failure", "failures")
   "{stations}. Ground of depth {study.safe_depth()} or more stays surrounded after any {failures}.\n"
+}
+
+fn regions_section(study: Study) -> Text {
+  var rows: List<List<Text>> = [["Depth", "Failures survived", "Area", "Shape"]]
+  for region in study.regions {
+    rows.push([
+      "{region.depth}",
+      "{region.depth - 1}",
+      units.write_area(region.area()),
+      shape(region),
+    ])
+  }
+
+  section("Nested regions", rows, [:right, :right, :right])
+}
+
+fn shape(region: Region) -> Text {
+  match region.corners.size {
+    1 => "a point"
+    2 => "a segment"
+    else => "{region.corners.size} corners"
+  }
+}
+
+fn safe_ground_section(study: Study) -> Text {
+  region = study.safe_region() else return "Safe ground: none\n"
+  var rows: List<List<Text>> = [["x", "y"]]
+  for corner in region.corners { rows.push([units.write(corner.x), units.write(corner.y)]) }
+  section("Safe ground: {shape(region)}", rows, [])
 }
 
 fn fault_section(study: Study, fault: Fault) -> Text {

@@ -2,11 +2,13 @@
 import ./faults { Fault }
 import ./places { Place }
 import ./ranking { Prospect }
+import ./regions { Region }
 
 pub data Study {
   stations: List<Place>,
   sites: List<Place>,
   failures: Size,
+  regions: List<Region>,
   faults: List<Fault>,
   ranking: List<Prospect>,
 }
@@ -19,6 +21,7 @@ pub fn Study.new(stations: [Place], fault_rows: [Place], sites: [Place], failure
     stations,
     sites,
     failures,
+    regions: regions.nested(positions),
     faults: faults.assess(positions, fault_rows, failures),
     ranking: if sites.is_empty() {
       []
@@ -30,3 +33,8 @@ pub fn Study.new(stations: [Place], fault_rows: [Place], sites: [Place], failure
 
 // The least depth that stays surrounded, whichever stations fail.
 pub fn Study.safe_depth(self) -> Int { @failures + 1 }
+
+// Returns none if so many failures can expose any point.
+pub fn Study.safe_region(self) -> read Region? {
+  @regions.first_where(region => region.depth == @safe_depth())
+}
