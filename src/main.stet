@@ -2,6 +2,7 @@
 import cli
 import io
 import system
+import ./map
 import ./places { Names, Place }
 import ./report
 import ./study { Study }
@@ -13,6 +14,7 @@ data Options {
   faults: cli.File?,   // points along faults, each with its fault's name
   sites: cli.File?,    // possible sites for a new station, to rank by the faults
   failures: Size = 1,  // how many stations may fail at once
+  map: cli.File?,      // where to save the map, as SVG
 } where sites is none or faults is not none, "--sites needs --faults, which the sites are ranked by"
 
 Options is cli.Cli { stations as "STATIONS", failures as "-k --failures" }
@@ -26,11 +28,33 @@ fn read_places(file: cli.File?, names: Names) -> List<Place> {
   places.parse(text, names) catch e { fail Failure.bad_input("{given.text()}: {e}") }
 }
 
+fn refuse_to_overwrite_inputs(options: Options) {
+  output = options.map else return
+  for file in [some(options.stations), options.faults, options.sites] {
+    input = file else continue
+    is_same = io.is_same_file(input.path(), output.path()) catch e {
+      fail Failure.bad_input("{e.unquoted()}")
+    }
+
+    if is_same {
+      fail Failure.bad_input("--map would overwrite the input {input.text()}")
+    }
+  }
+}
+
+fn save_map(study: Study, file: cli.File) {
+  io.save_or_print(file.path(), add => add(map.draw(study))) catch e {
+    fail Failure.lost_output("couldn't save the map: {e.unquoted()}")
+  }
+}
+
 fn run(options: Options) {
+  refuse_to_overwrite_inputs(options)
   stations = read_places(options.stations, :unique)
   fault_rows = read_places(options.faults, :shared)
   sites = read_places(options.sites, :unique)
   study = Study(stations, fault_rows, sites, options.failures)
+  if options.map is some(file) { save_map(study, file) }
   io.with_stdout(add => add(report.write(study))) catch e {
     fail Failure.lost_output("the report is incomplete: {e.unquoted()}")
   }

@@ -1,5 +1,7 @@
 // These tests run the real main on a simulated machine.
-import server/scenarios { CommandResult, run_command, start_command, write_file }
+import server/scenarios {
+  CommandResult, check_all_or_nothing, read_file, run_command, start_command, write_file,
+}
 
 const stations_csv = "name,x,y\nSW,0,0\nSE,4,0\nNE,4,4\nNW,0,4\n"
 const faults_csv = "name,x,y\nMain,2,2\nMain,3.5,2\nCoast,5,2\n"
@@ -70,6 +72,42 @@ test "sites are listed best first" with scenarios {
            2  Middle  2  2            0                1                1
 
       """)
+  })
+}
+
+test "the map is saved, and the report is the same" with scenarios {
+  with_tool(() => {
+    expect run_command("stations --map out.svg") == run_command("stations")
+    expect read_file("out.svg") is some(image)
+      and image.starts_with("<svg ")
+      and image.ends_with("</svg>\n")
+  })
+}
+
+test "whatever fails, the map is the old one or the new one" with scenarios {
+  with_tool(() => {
+    write_file("out.svg", "the old map")
+    check_all_or_nothing("stations --map out.svg")
+  })
+}
+
+test "the map never replaces an input" with scenarios {
+  with_tool(() => {
+    write_file("sites", stations_csv)
+    input = each("stations", "faults", "sites")
+    before = read_file("{input}")
+    expect run_command("stations --faults faults --sites sites --map ./{input}")
+      == refused("--map would overwrite the input {input}")
+    expect read_file("{input}") == before
+  })
+}
+
+test "a map that can't be saved ends the tool with 3" with scenarios {
+  with_tool(() => {
+    expect run_command("stations --map nowhere/out.svg") == CommandResult {
+      exit_code: 3,
+      stderr: "surround: couldn't save the map: nowhere/out.svg: no such file or folder\n",
+    }
   })
 }
 

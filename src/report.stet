@@ -8,16 +8,14 @@ import ./survey { Outage }
 import ./units
 
 pub fn write(study: Study) -> Text {
-  var sections: List<Text> = [summary(study), regions_section(study), safe_ground_section(study)]
+  var sections: List<Text> = [
+    "{study.headline()}\n",
+    regions_section(study),
+    safe_ground_section(study),
+  ]
   for fault in study.faults { sections.push(fault_section(study, fault)) }
   if not study.sites.is_empty() { sections.push(ranking_section(study)) }
   sections.join("\n")
-}
-
-fn summary(study: Study) -> Text {
-  stations = study.stations.size.with_noun("station", "stations")
-  failures = study.failures.with_noun("failure", "failures")
-  "{stations}. Ground of depth {study.safe_depth()} or more stays surrounded after any {failures}.\n"
 }
 
 fn regions_section(study: Study) -> Text {

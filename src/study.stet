@@ -38,3 +38,13 @@ pub fn Study.safe_depth(self) -> Int { @failures + 1 }
 pub fn Study.safe_region(self) -> read Region? {
   @regions.first_where(region => region.depth == @safe_depth())
 }
+
+pub fn Study.headline(self) -> Text {
+  stations = @stations.size.with_noun("station", "stations")
+  failures = @failures.with_noun("failure", "failures")
+  if @safe_region() is none {
+    return "{stations}. No ground is sure to stay surrounded after {failures}."
+  }
+
+  "{stations}. Ground of depth {@safe_depth()} or more stays surrounded after any {failures}."
+}

@@ -1,0 +1,156 @@
+// Draws a study as an SVG map.
+import markup
+import ./faults
+import ./labels { Layout }
+import ./legend
+import ./places
+import ./plane { Point }
+import ./shapes { number }
+import ./study { Study }
+import ./units
+import ./viewport { Pixel, Viewport }
+
+const left_margin = 84.0
+const top_margin = 56.0
+const gap = 24.0
+const grid_color = "#e4e7eb"
+const contour_color = "#5b8db8"
+const origin = Pixel { x: 0.0, y: 0.0 }
+
+pub fn draw(study: Study) -> Text {
+  view = Viewport.around(marked_points(study))
+  layers = [
+    draw_grid(view),
+    draw_regions(study, view),
+    draw_faults(study, view),
+    draw_sites(study, view),
+    draw_stations(study, view),
+    draw_names(study, view),
+  ].map(layer => Html.join(layer))
+
+  legend_left = left_margin + viewport.width + gap
+  (width, height) = (legend_left + legend.width, top_margin + view.height + 2.0 * gap)
+  image: Html = """
+    <svg xmlns='http://www.w3.org/2000/svg' width='{number(width)}' height='{number(height)}' viewBox='0 0 {number(width)} {number(height)}' font-family='sans-serif'>
+    {shapes.rectangle(origin, width, height, "white")}
+    {shapes.text(study.headline(), Pixel { x: left_margin, y: top_margin / 2.0 }, size: 17)}
+    <g transform='translate({number(left_margin)},{number(top_margin)})'>{layers}</g>
+    <g transform='translate({number(legend_left)},{number(top_margin)})'>{legend.draw(study)}</g>
+    </svg>
+
+    """
+  image.xml()
+}
+
+fn marked_points(study: Study) -> List<Point> {
+  fault_points = study.faults.flat_map(fault => fault.points.map(along => along.point))
+  places.points(study.stations) + places.points(study.sites) + fault_points
+}
+
+fn draw_grid(view: Viewport) -> List<Html> {
+  var parts = List<Html>()
+  for value in view.grid_xs() {
+    x = view.column(value)
+    parts.push(shapes.line([Pixel { x, y: 0.0 }, Pixel { x, y: view.height }], grid_color, 1.0))
+    parts.push(shapes.text(units.write(value), Pixel { x, y: view.height + 16.0 }, :middle))
+  }
+
+  for value in view.grid_ys() {
+    y = view.row(value)
+    parts.push(shapes.line([Pixel { x: 0.0, y }, Pixel { x: viewport.width, y }], grid_color, 1.0))
+    parts.push(shapes.text(units.write(value), Pixel { x: -8.0, y }, :end))
+  }
+
+  parts + [shapes.rectangle(origin, viewport.width, view.height, "none", "#9aa5b1")]
+}
+
+fn draw_regions(study: Study, view: Viewport) -> List<Html> {
+  // Contours get finer as they get more crowded, or they'd hide the colors between them.
+  contour_width = min(0.8, 12.0 / F64(study.regions.size))
+  var areas = List<Html>(), flats = List<Html>()
+  for region in study.regions {
+    corners = region.corners.map(corner => view.pixel(corner))
+    color = shapes.depth_color(region.depth, study.regions.size)
+    tip = "Depth {region.depth}"
+    if corners.size >= 3 {
+      areas.push(shapes.with_tip(tip, shapes.polygon(corners, color, contour_color, contour_width)))
+    } else {
+      flats.push(shapes.with_tip(tip, draw_flat(corners, color, 7.0)))
+    }
+  }
+
+  areas + [draw_safe_edge(study, view)] + flats
+}
+
+fn draw_safe_edge(study: Study, view: Viewport) -> Html {
+  region = study.safe_region() else return ""
+  corners = region.corners.map(corner => view.pixel(corner))
+  edge = if corners.size >= 3 {
+    shapes.polygon(corners, "none", shapes.safe_color, 3.0)
+  } else {
+    draw_flat(corners, shapes.safe_color, 12.0)
+  }
+
+  shapes.with_tip("Safe ground", edge)
+}
+
+// A segment or a point has no area, so it needs some thickness to be seen.
+fn draw_flat(corners: [Pixel], color: Str, thickness: F64) -> Html {
+  if corners is [point] {
+    return shapes.circle(point, thickness / 2.0 + 3.0, color, "none")
+  }
+
+  shapes.line(corners, color, thickness)
+}
+
+fn draw_faults(study: Study, view: Viewport) -> List<Html> {
+  var parts = List<Html>()
+  for fault in study.faults {
+    parts.push(
+      shapes.line(fault.points.map(along => view.pixel(along.point)), shapes.fault_color, 2.0)
+    )
+    for index, along in fault.points {
+      standing = faults.standing(along.depth, study.failures)
+      tip = "{fault.name}, point {index + 1}: depth {along.depth}, {standing.label}"
+      parts.push(shapes.with_tip(tip, shapes.fault_point(view.pixel(along.point), standing)))
+    }
+  }
+
+  parts
+}
+
+// The best site is drawn last, so that no other covers it.
+fn draw_sites(study: Study, view: Viewport) -> List<Html> {
+  var parts = List<Html>()
+  for index, prospect in reverse study.ranking {
+    site = study.sites[prospect.site]
+    tip = "{site.name}: rank {index + 1}, worst depth {prospect.worst_depth}"
+    parts.push(shapes.with_tip(tip, shapes.site(view.pixel(site.point), is_best: index == 0)))
+  }
+
+  parts
+}
+
+fn draw_stations(study: Study, view: Viewport) -> List<Html> {
+  study.stations.map(
+    station => shapes.with_tip(station.name, shapes.station(view.pixel(station.point)))
+  )
+}
+
+// On a crowded map, the names that come first here get the room.
+fn draw_names(study: Study, view: Viewport) -> List<Html> {
+  var site_names = List<(Text, Point)>()
+  for index, prospect in study.ranking {
+    site = study.sites[prospect.site]
+    site_names.push(("{index + 1}. {site.name}", site.point))
+  }
+
+  fault_names = study.faults.map(fault => (fault.name, fault.points[0].point))
+  station_names = study.stations.map(station => (station.name, station.point))
+  var layout =
+    Layout(viewport.width, view.height, marked_points(study).map(point => view.pixel(point)))
+  (fault_names + station_names + site_names).filter_map(((name, point)) => {
+    middle = try layout.place(name, view.pixel(point))
+    shapes.with_halo(shapes.text(name, middle, :middle))
+  })
+}
