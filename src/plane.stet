@@ -1,5 +1,6 @@
 // Exact points and directions on a flat map. Coordinates are whole numbers, so whether three points
 // line up never depends on rounding.
+part proofs/plane
 
 // Within this range a difference fits in an Int, and a cross product in an i128.
 pub const max_coordinate = 1_000_000_000_000_000_000
