@@ -2,8 +2,13 @@
 //
 // As a line turns about the point, the count on one side can only fall just after the line passes a
 // station. So the emptiest sides are among the half turns that start just past a station.
-import ./fan { Fan }
+import ./fan { Fan, half_turn_count }
 import ./plane { Offset, Point }
+import ./terms { Side }
+
+part proofs/survey
+
+const east = Offset { x: 1, y: 0 }
 
 pub type Survey {
   pub readonly fan: Fan,
@@ -11,14 +16,28 @@ pub type Survey {
   // Where each half turn starts that holds just `depth` stations.
   weak_starts: List<Offset>,
 }
+  claim terms.has_depth(@fan.stations, @fan.center, @depth)
+  claim every start in @weak_starts {
+    not start.is_zero() and half_turn_count(@fan.stations, @fan.center, start) == @depth
+  }
+  claim if @weak_starts.is_empty() { @depth == @fan.stations.size }
 
 // The stations that fail, by their positions in the list of stations, in rising order.
 pub type Outage = List<Size>
 
 pub fn Survey.new(stations: [Point], point: Point) -> Survey {
+  claim result.fan.stations == stations and result.fan.center == point
+  claim result.depth == terms.depth(stations, point)
+
   fan = Fan(stations, point)
   var depth = stations.size, weak_starts = List<Offset>()
-  for spoke in fan.spokes {
+  for done, spoke in fan.spokes {
+    invariant 0 <= depth <= stations.size and (depth == stations.size or not weak_starts.is_empty())
+    invariant every start in fan.spokes[..done] { half_turn_count(stations, point, start) >= depth }
+    invariant every start in weak_starts {
+      not start.is_zero() and half_turn_count(stations, point, start) == depth
+    }
+
     count = fan.count_half_turn(spoke)
     if count < depth {
       depth = count
@@ -29,6 +48,8 @@ pub fn Survey.new(stations: [Point], point: Point) -> Survey {
     if count == depth and not is_repeat { weak_starts.push(spoke) }
   }
 
+  prove every station in stations { station == point or fan.spokes.has(point.to(station)) }
+  proof least_half_turn_is_depth(stations, point, weak_starts.first() else east, depth)
   Survey { fan, depth, weak_starts }
 }
 
@@ -36,7 +57,7 @@ pub fn Survey.new(stations: [Point], point: Point) -> Survey {
 // it's outside already, that's the outage in which nothing fails.
 pub fn Survey.smallest_outages(self) -> List<Outage> {
   // If all the stations are at the point itself, any half turn holds them all.
-  if @weak_starts.is_empty() { return [@outage_from(Offset { x: 1, y: 0 })] }
+  if @weak_starts.is_empty() { return [@outage_from(east)] }
   @weak_starts.map(start => @outage_from(start))
 }
 

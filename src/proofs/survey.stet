@@ -1,0 +1,122 @@
+// Half turns and the sides of lines give the same least count: every side holds a half turn that
+// starts at a station, and every half turn is a side.
+part of survey
+
+spec fn lean(side: Side, offset: Offset) -> Int { side.x * offset.x + side.y * offset.y }
+
+// Of two offsets that are both off a side, the one further left starts a half turn without the
+// other.
+proof fn off_side_pair(side: Side, a: Offset, b: Offset) {
+  require lean(side, a) < 0, lean(side, b) < 0, a.cross(b) <= 0
+  claim not a.half_turn_has(b)
+  prove a.dot(b) * lean(side, a) + a.cross(b) * (side.y * a.x - side.x * a.y)
+    == a.dot(a) * lean(side, b)
+  prove a.dot(a) > 0
+}
+
+proof fn off_side_order(side: Side, a: Offset, b: Offset, c: Offset) {
+  require lean(side, a) < 0, lean(side, b) < 0, lean(side, c) < 0
+  require a.cross(b) <= 0, b.cross(c) <= 0
+  claim a.cross(c) <= 0
+
+  plane.turns_add_up(a, b, c, side.x, side.y)
+  negative_factor(a.cross(b), lean(side, c))
+  negative_factor(b.cross(c), lean(side, a))
+  negative_factor(a.cross(c), lean(side, b))
+}
+
+proof fn negative_factor(value: Int, factor: Int) {
+  require factor < 0
+  claim (value * factor >= 0) == (value <= 0)
+}
+
+// The station that's furthest left among those that are off a side.
+spec fn last_off_side(side: Side, stations: [Point], point: Point) -> Point? {
+  claim if result is some(found) { stations.has(found) and lean(side, point.to(found)) < 0 }
+  claim if result is none {
+    every station in stations { lean(side, point.to(station)) >= 0 }
+  }
+
+  last = try stations.last()
+  earlier = last_off_side(side, stations[..stations.size - 1], point)
+  if lean(side, point.to(last)) >= 0 { return earlier }
+  if earlier is some(found) and point.to(found).cross(point.to(last)) <= 0 { earlier } else { last }
+}
+
+proof fn none_is_further_left(
+  side: Side,
+  stations: [Point],
+  point: Point,
+  found: Point,
+  index: Int,
+) {
+  require last_off_side(side, stations, point) == found
+  require 0 <= index < stations.size, lean(side, point.to(stations[index])) < 0
+  claim point.to(found).cross(point.to(stations[index])) <= 0
+
+  rest = stations[..stations.size - 1]
+  if index < rest.size and last_off_side(side, rest, point) is some(earlier) {
+    none_is_further_left(side, rest, point, earlier, index)
+    off_side_order(side, point.to(found), point.to(earlier), point.to(stations[index]))
+  }
+}
+
+spec fn no_half_turn_is_below(stations: [Point], point: Point, depth: Int) -> Bool {
+  depth <= stations.size and every station in stations {
+    station == point or half_turn_count(stations, point, point.to(station)) >= depth
+  }
+}
+
+proof fn no_side_is_below(stations: [Point], point: Point, depth: Int, side: Side) {
+  require no_half_turn_is_below(stations, point, depth)
+  claim terms.count_on(side, stations, point) >= depth
+
+  if last_off_side(side, stations, point) is some(found) {
+    start = point.to(found)
+    prove every index, station in stations {
+      if lean(side, point.to(station)) < 0 { not start.half_turn_has(point.to(station)) }
+    } by {
+      none_is_further_left(side, stations, point, found, index)
+      off_side_pair(side, start, point.to(station))
+    }
+
+    prove half_turn_count(stations, point, start) <= terms.count_on(side, stations, point)
+  }
+}
+
+// The left side of the line along `start`, once that's turned by less than any angle on the plane.
+spec fn side_past(start: Offset) -> Side {
+  Side { x: -start.y * (1 << 124) - start.x, y: start.x * (1 << 124) - start.y }
+}
+
+proof fn half_turn_is_side(point: Point, start: Offset, station: Point) {
+  claim start.half_turn_has(point.to(station))
+    == (terms.height(side_past(start), point, station) >= 0)
+
+  spoke = point.to(station)
+  prove terms.height(side_past(start), point, station)
+    == start.cross(spoke) * (1 << 124) - start.dot(spoke)
+  prove -(1 << 124) < start.dot(spoke) < 1 << 124
+}
+
+proof fn least_half_turn_is_depth(stations: [Point], point: Point, start: Offset, depth: Int) {
+  require no_half_turn_is_below(stations, point, depth)
+  require not start.is_zero(), half_turn_count(stations, point, start) <= depth
+  claim terms.has_depth(stations, point, depth) and terms.depth(stations, point) == depth
+  claim half_turn_count(stations, point, start) == depth
+  prove every side: Side { terms.count_on(side, stations, point) >= depth } by {
+    no_side_is_below(stations, point, depth, side)
+  }
+
+  half_turn_counts_side(stations, point, start)
+}
+
+proof fn half_turn_counts_side(stations: [Point], point: Point, start: Offset) {
+  claim half_turn_count(stations, point, start) == terms.count_on(side_past(start), stations, point)
+  claim start.is_zero() or terms.is_proper(side_past(start))
+  prove every station in stations {
+    start.half_turn_has(point.to(station)) == (terms.height(side_past(start), point, station) >= 0)
+  } by {
+    half_turn_is_side(point, start, station)
+  }
+}
