@@ -56,17 +56,32 @@ pub fn Survey.new(stations: [Point], point: Point) -> Survey {
 // Lists every smallest outage that leaves the point outside the hull of the remaining stations. If
 // it's outside already, that's the outage in which nothing fails.
 pub fn Survey.smallest_outages(self) -> List<Outage> {
+  claim not result.is_empty()
+  claim every outage in result {
+    outage.size == @depth and terms.is_exposed(@fan.stations, outage, @fan.center)
+  }
+
   // If all the stations are at the point itself, any half turn holds them all.
+  proof half_turn_counts_side(@fan.stations, @fan.center, east)
   if @weak_starts.is_empty() { return [@outage_from(east)] }
   @weak_starts.map(start => @outage_from(start))
 }
 
 fn Survey.outage_from(self, start: Offset) -> Outage {
+  claim result.size == half_turn_count(@fan.stations, @fan.center, start)
+  claim terms.is_exposed(@fan.stations, result, @fan.center)
+
   var outage = List<Size>()
   for index, station in @fan.stations {
+    invariant outage.size == half_turn_count(@fan.stations[..index], @fan.center, start)
+    invariant every i in 0..index {
+      if start.half_turn_has(@fan.center.to(@fan.stations[i])) { outage.has(i) }
+    }
+
     if start.half_turn_has(@fan.center.to(station)) { outage.push(index) }
   }
 
+  proof losing_half_turn_exposes(@fan.stations, @fan.center, start, outage)
   outage
 }
 

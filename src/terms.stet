@@ -2,6 +2,8 @@
 // have no limit. Whole numbers stand for all fractions, since scaling them changes nothing.
 import ./plane { Point }
 
+part proofs/terms
+
 // One side of a line through a point, with the line itself. (x, y) points straight into that side.
 pub spec data Side { x: Int, y: Int }
 
@@ -31,4 +33,25 @@ pub spec fn depth(stations: [Point], point: Point) -> Int {
 
   range_list(0, stations.size).find_where(count => has_depth(stations, point, count))
     else stations.size
+}
+
+// A weight for each station.
+pub spec data Mix { weights: List<Int> }
+
+pub spec fn weight(mix: Mix, index: Int) -> Int { mix.weights.get(index) else 0 }
+
+// Whether the point is a weighted average of the stations that haven't failed.
+pub spec fn is_average(mix: Mix, stations: [Point], failed: [Size], point: Point) -> Bool {
+  indexes = range_list(0, stations.size)
+  (every i in 0..stations.size { weight(mix, i) >= 0 })
+    and (every i in failed { weight(mix, i) == 0 })
+    and (any i in 0..stations.size { weight(mix, i) > 0 })
+    and indexes.sum(i => weight(mix, i) * (stations[i].x - point.x)) == 0
+    and indexes.sum(i => weight(mix, i) * (stations[i].y - point.y)) == 0
+}
+
+// Whether the point is outside the hull of the stations that haven't failed, and so off its edge
+// too.
+pub spec fn is_exposed(stations: [Point], failed: [Size], point: Point) -> Bool {
+  every mix: Mix { not is_average(mix, stations, failed, point) }
 }

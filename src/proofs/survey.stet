@@ -120,3 +120,20 @@ proof fn half_turn_counts_side(stations: [Point], point: Point, start: Offset) {
     half_turn_is_side(point, start, station)
   }
 }
+
+proof fn losing_half_turn_exposes(stations: [Point], point: Point, start: Offset, failed: [Size]) {
+  require every i, station in stations {
+    if start.half_turn_has(point.to(station)) {
+      any lost in failed { lost == i }
+    }
+  }
+
+  claim terms.is_exposed(stations, failed, point)
+  prove every station in stations {
+    start.half_turn_has(point.to(station)) or terms.height(side_past(start), point, station) < 0
+  } by {
+    half_turn_is_side(point, start, station)
+  }
+
+  terms.empty_side_exposes(side_past(start), stations, failed, point)
+}
