@@ -31,6 +31,10 @@ pub fn Offset.is_before(self, other: Offset) -> Bool {
   if @is_northern() == other.is_northern() { @cross(other) > 0 } else { @is_northern() }
 }
 
+pub fn Offset.has_angle_of(self, other: Offset) -> Bool {
+  not @is_before(other) and not other.is_before(self)
+}
+
 // Whether `other` is in the half turn that starts just past this direction: to its left, straight
 // behind it, or zero. That's one side of a line that has been turned very slightly to the left, so
 // that it passes through no station but those at its pivot.

@@ -1,6 +1,7 @@
 // Ranks the sites for one new station by what each would do for the fault points.
 import ./plane { Point }
 import ./survey { Survey }
+import ./terms
 
 // The state of the fault points once a site has its station.
 pub data Prospect {
@@ -14,6 +15,24 @@ pub data Prospect {
 pub fn rank(stations: [Point], fault_points: [Point], sites: [Point]) -> List<Prospect> {
   require not fault_points.is_empty()
 
+  // Every site is there once.
+  claim result.size == sites.size
+  claim every site in 0..sites.size {
+    any prospect in result { prospect.site == site }
+  }
+
+  // Its worst depth is the true one, and no site above it has a smaller one.
+  claim every prospect in result {
+    prospect.site < sites.size
+      and terms.is_worst_depth(
+        stations + [sites[prospect.site]],
+        fault_points,
+        prospect.worst_depth,
+      )
+  }
+
+  claim every i in 1..result.size { result[i - 1].worst_depth >= result[i].worst_depth }
+
   prospects(stations, fault_points, sites).sorted_by(prospect => {
     (-prospect.worst_depth, prospect.points_at_worst, -prospect.points_deepened, prospect.site)
   })
@@ -21,11 +40,32 @@ pub fn rank(stations: [Point], fault_points: [Point], sites: [Point]) -> List<Pr
 
 // Goes by fault point and not by site, so that only one survey is in memory at a time.
 fn prospects(stations: [Point], fault_points: [Point], sites: [Point]) -> List<Prospect> {
+  require not fault_points.is_empty()
+  claim result.size == sites.size
+  claim every site in 0..sites.size {
+    result[site].site == site
+      and terms.is_worst_depth(stations + [sites[site]], fault_points, result[site].worst_depth)
+  }
+
   var found = List.filled_by(sites.size, site => {
     Prospect { site, worst_depth: stations.size + 1, points_at_worst: 0, points_deepened: 0 }
   })
 
-  for point in fault_points {
+  for done, point in fault_points {
+    invariant found.size == sites.size
+    invariant every site in 0..sites.size {
+      found[site].site == site
+        and if done == 0 {
+          found[site].worst_depth == stations.size + 1
+        } else {
+          terms.is_worst_depth(
+            stations + [sites[site]],
+            fault_points[..done],
+            found[site].worst_depth,
+          )
+        }
+    }
+
     survey = Survey(stations, point)
     found.parallel_each((site, edit prospect) => {
       prospect.add_point(survey.depth, survey.depth_with(sites[site]))

@@ -20,6 +20,7 @@ pub type Survey {
   claim every start in @weak_starts {
     not start.is_zero() and half_turn_count(@fan.stations, @fan.center, start) == @depth
   }
+  claim has_every_weak_start(@fan.stations, @fan.center, @depth, @weak_starts)
   claim if @weak_starts.is_empty() { @depth == @fan.stations.size }
 
 // The stations that fail, by their positions in the list of stations, in rising order.
@@ -38,13 +39,17 @@ pub fn Survey.new(stations: [Point], point: Point) -> Survey {
       not start.is_zero() and half_turn_count(stations, point, start) == depth
     }
 
+    invariant every seen in fan.spokes[..done] {
+      is_covered(stations, point, depth, weak_starts, seen)
+    }
+
     count = fan.count_half_turn(spoke)
     if count < depth {
       depth = count
       weak_starts.clear()
     }
 
-    is_repeat = weak_starts.last() is some(previous) and not previous.is_before(spoke)
+    is_repeat = weak_starts.last() is some(previous) and previous.has_angle_of(spoke)
     if count == depth and not is_repeat { weak_starts.push(spoke) }
   }
 
@@ -87,10 +92,20 @@ fn Survey.outage_from(self, start: Offset) -> Outage {
 
 // The depth that the point would have with one more station, at `site`.
 pub fn Survey.depth_with(self, site: Point) -> Size {
+  claim result == terms.depth(@fan.stations + [site], @fan.center)
+
   spoke = @fan.center.to(site)
-  if @weak_starts.any(start => not start.half_turn_has(spoke)) { return @depth }
+  if @weak_starts.first_where(start => not start.half_turn_has(spoke)) is some(missed) {
+    proof site_misses(self, site, missed)
+    return @depth
+  }
 
   // The site also starts a half turn of its own, which it isn't in.
-  if not spoke.is_zero() and @fan.count_half_turn(spoke) == @depth { return @depth }
+  if not spoke.is_zero() and @fan.count_half_turn(spoke) == @depth {
+    proof site_misses(self, site, spoke)
+    return @depth
+  }
+
+  proof site_deepens(self, site)
   @depth + 1
 }

@@ -27,12 +27,20 @@ pub spec fn has_depth(stations: [Point], point: Point, depth: Int) -> Bool {
 pub spec fn depth(stations: [Point], point: Point) -> Int {
   opaque
 
+  claim 0 <= result <= stations.size
+
   claim every count in 0..=stations.size {
     if has_depth(stations, point, count) { result == count }
   }
 
   range_list(0, stations.size).find_where(count => has_depth(stations, point, count))
     else stations.size
+}
+
+// Whether `worst` is the depth of the shallowest of these points.
+pub spec fn is_worst_depth(stations: [Point], points: [Point], worst: Int) -> Bool {
+  (every point in points { depth(stations, point) >= worst })
+    and any point in points { depth(stations, point) == worst }
 }
 
 // A weight for each station.

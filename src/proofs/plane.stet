@@ -42,3 +42,17 @@ pub proof fn half_turn_by_angle(start: Offset, spoke: Offset) {
 
   if start.cross(spoke) == 0 { parallel_offsets(start, spoke) }
 }
+
+pub proof fn same_angle_same_half_turn(a: Offset, b: Offset, spoke: Offset) {
+  require not a.is_zero(), not b.is_zero(), a.has_angle_of(b)
+  claim a.half_turn_has(spoke) == b.half_turn_has(spoke)
+
+  if not spoke.is_zero() {
+    half_turn_by_angle(a, spoke)
+    half_turn_by_angle(b, spoke)
+    angle_order(a, b, spoke)
+    angle_order(b, a, spoke)
+    angle_order(a.opposite(), b.opposite(), spoke)
+    angle_order(b.opposite(), a.opposite(), spoke)
+  }
+}

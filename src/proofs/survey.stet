@@ -137,3 +137,72 @@ proof fn losing_half_turn_exposes(stations: [Point], point: Point, start: Offset
 
   terms.empty_side_exposes(side_past(start), stations, failed, point)
 }
+
+// Whether `starts` has the angle of every station whose half turn holds just `depth` stations.
+spec fn has_every_weak_start(
+  stations: [Point],
+  point: Point,
+  depth: Int,
+  starts: [Offset],
+) -> Bool {
+  every station in stations {
+    station == point or is_covered(stations, point, depth, starts, point.to(station))
+  }
+}
+
+spec fn is_covered(
+  stations: [Point],
+  point: Point,
+  depth: Int,
+  starts: [Offset],
+  spoke: Offset,
+) -> Bool {
+  half_turn_count(stations, point, spoke) > depth
+    or any start in starts { start.has_angle_of(spoke) }
+}
+
+// A site leaves the depth as it is if it misses one of the emptiest half turns.
+proof fn site_misses(survey: Survey, site: Point, start: Offset) {
+  require not start.is_zero(), not start.half_turn_has(survey.fan.center.to(site))
+  require half_turn_count(survey.fan.stations, survey.fan.center, start) == survey.depth
+  claim terms.depth(survey.fan.stations + [site], survey.fan.center) == survey.depth
+
+  (stations, point) = (survey.fan.stations, survey.fan.center)
+  half_turn_counts_side(stations, point, start)
+  half_turn_is_side(point, start, site)
+  prove terms.count_on(side_past(start), stations + [site], point) == survey.depth
+  prove every side: Side {
+    terms.count_on(side, stations + [site], point) >= terms.count_on(side, stations, point)
+  }
+
+  prove terms.has_depth(stations + [site], point, survey.depth)
+}
+
+proof fn site_deepens(survey: Survey, site: Point) {
+  require every start in survey.weak_starts { start.half_turn_has(survey.fan.center.to(site)) }
+  require site == survey.fan.center
+    or half_turn_count(survey.fan.stations, survey.fan.center, survey.fan.center.to(site))
+      != survey.depth
+  claim terms.depth(survey.fan.stations + [site], survey.fan.center) == survey.depth + 1
+
+  (stations, point) = (survey.fan.stations, survey.fan.center)
+  prove every station in stations {
+    if station != point {
+      half_turn_count(stations + [site], point, point.to(station)) > survey.depth
+    }
+  } by {
+    half_turn_counts_side(stations, point, point.to(station))
+    if survey.weak_starts.first_where(start => start.has_angle_of(point.to(station)))
+        is some(weak) {
+      plane.same_angle_same_half_turn(weak, point.to(station), point.to(site))
+    }
+  }
+
+  half_turn_counts_side(stations, point, point.to(site))
+  least_half_turn_is_depth(
+    stations + [site],
+    point,
+    survey.weak_starts.first() else east,
+    survey.depth + 1,
+  )
+}
