@@ -30,3 +30,11 @@ proof fn average_is_off_side(side: Side, mix: Mix, stations: [Point], point: Poi
     prove last * height(side, point, stations[count - 1]) <= -last
   }
 }
+
+// A check on the definition itself: a point between two working stations isn't exposed.
+pub proof fn midpoint_is_not_exposed(a: Point, b: Point, middle: Point) {
+  require a.x + b.x == 2 * middle.x, a.y + b.y == 2 * middle.y
+  claim not is_exposed([a, b], [], middle)
+
+  prove is_average(Mix { weights: [1, 1] }, [a, b], [], middle)
+}
