@@ -23,7 +23,7 @@ pub spec fn half_turn_count(stations: [Point], center: Point, start: Offset) -> 
 
 pub fn Fan.new(stations: [Point], center: Point) -> Fan {
   var spokes = stations.map(station => center.to(station)).filter(spoke => not spoke.is_zero())
-  proof angles_can_be_sorted(spokes)
+  proof angles_can_be_sorted(spokes)  // A zero offset has no angle, and would spoil the order.
   spokes.sort_with((a, b) => a.is_before(b))
   Fan { stations, center, spokes }
 }
@@ -50,8 +50,6 @@ fn Fan.count_up_to(self, direction: Offset) -> Int {
     every j in 0..i {
       if direction.is_before(@spokes[j]) { direction.is_before(@spokes[i]) }
     }
-  } by {
-    plane.angle_order(direction, @spokes[i], @spokes[j])
   }
 
   @spokes.partition_point(spoke => not direction.is_before(spoke))

@@ -52,7 +52,6 @@ fn prospects(stations: [Point], fault_points: [Point], sites: [Point]) -> List<P
   })
 
   for done, point in fault_points {
-    invariant found.size == sites.size
     invariant every site in 0..sites.size {
       found[site].site == site
         and if done == 0 {

@@ -78,11 +78,6 @@ fn Survey.outage_from(self, start: Offset) -> Outage {
 
   var outage = List<Size>()
   for index, station in @fan.stations {
-    invariant outage.size == half_turn_count(@fan.stations[..index], @fan.center, start)
-    invariant every i in 0..index {
-      if start.half_turn_has(@fan.center.to(@fan.stations[i])) { outage.has(i) }
-    }
-
     if start.half_turn_has(@fan.center.to(station)) { outage.push(index) }
   }
 

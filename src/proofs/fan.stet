@@ -28,7 +28,7 @@ proof fn count_by_angle(spokes: [Offset], start: Offset) {
       + if start.is_northern() { 0 } else { spokes.size }
 
   if spokes.last() is some(last) {
-    plane.half_turn_by_angle(start, last)
+    plane.half_turn_by_angle(start, last)  // The same equation, for one spoke.
     count_by_angle(spokes[..spokes.size - 1], start)
   }
 }

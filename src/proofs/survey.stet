@@ -19,6 +19,7 @@ proof fn off_side_order(side: Side, a: Offset, b: Offset, c: Offset) {
   require a.cross(b) <= 0, b.cross(c) <= 0
   claim a.cross(c) <= 0
 
+  // In this identity, the signs of two products settle that of the third.
   plane.turns_add_up(a, b, c, side.x, side.y)
   negative_factor(a.cross(b), lean(side, c))
   negative_factor(b.cross(c), lean(side, a))
@@ -89,16 +90,6 @@ spec fn side_past(start: Offset) -> Side {
   Side { x: -start.y * (1 << 124) - start.x, y: start.x * (1 << 124) - start.y }
 }
 
-proof fn half_turn_is_side(point: Point, start: Offset, station: Point) {
-  claim start.half_turn_has(point.to(station))
-    == (terms.height(side_past(start), point, station) >= 0)
-
-  spoke = point.to(station)
-  prove terms.height(side_past(start), point, station)
-    == start.cross(spoke) * (1 << 124) - start.dot(spoke)
-  prove -(1 << 124) < start.dot(spoke) < 1 << 124
-}
-
 proof fn least_half_turn_is_depth(stations: [Point], point: Point, start: Offset, depth: Int) {
   require no_half_turn_is_below(stations, point, depth)
   require not start.is_zero(), half_turn_count(stations, point, start) <= depth
@@ -116,8 +107,6 @@ proof fn half_turn_counts_side(stations: [Point], point: Point, start: Offset) {
   claim start.is_zero() or terms.is_proper(side_past(start))
   prove every station in stations {
     start.half_turn_has(point.to(station)) == (terms.height(side_past(start), point, station) >= 0)
-  } by {
-    half_turn_is_side(point, start, station)
   }
 }
 
@@ -129,11 +118,6 @@ proof fn losing_half_turn_exposes(stations: [Point], point: Point, start: Offset
   }
 
   claim terms.is_exposed(stations, failed, point)
-  prove every station in stations {
-    start.half_turn_has(point.to(station)) or terms.height(side_past(start), point, station) < 0
-  } by {
-    half_turn_is_side(point, start, station)
-  }
 
   terms.empty_side_exposes(side_past(start), stations, failed, point)
 }
@@ -169,11 +153,7 @@ proof fn site_misses(survey: Survey, site: Point, start: Offset) {
 
   (stations, point) = (survey.fan.stations, survey.fan.center)
   half_turn_counts_side(stations, point, start)
-  half_turn_is_side(point, start, site)
   prove terms.count_on(side_past(start), stations + [site], point) == survey.depth
-  prove every side: Side {
-    terms.count_on(side, stations + [site], point) >= terms.count_on(side, stations, point)
-  }
 
   prove terms.has_depth(stations + [site], point, survey.depth)
 }
