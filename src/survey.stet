@@ -62,6 +62,7 @@ pub fn Survey.new(stations: [Point], point: Point) -> Survey {
 // it's outside already, that's the outage in which nothing fails.
 pub fn Survey.smallest_outages(self) -> List<Outage> {
   claim not result.is_empty()
+  claim every outage in result { terms.names_stations_once(@fan.stations, outage) }
   claim every outage in result {
     outage.size == @depth and terms.is_exposed(@fan.stations, outage, @fan.center)
   }
@@ -74,10 +75,13 @@ pub fn Survey.smallest_outages(self) -> List<Outage> {
 
 fn Survey.outage_from(self, start: Offset) -> Outage {
   claim result.size == half_turn_count(@fan.stations, @fan.center, start)
+  claim terms.names_stations_once(@fan.stations, result)
   claim terms.is_exposed(@fan.stations, result, @fan.center)
 
   var outage = List<Size>()
   for index, station in @fan.stations {
+    invariant terms.names_stations_once(@fan.stations[..index], outage)
+
     if start.half_turn_has(@fan.center.to(station)) { outage.push(index) }
   }
 

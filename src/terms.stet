@@ -43,6 +43,11 @@ pub spec fn is_worst_depth(stations: [Point], points: [Point], worst: Int) -> Bo
     and any point in points { depth(stations, point) == worst }
 }
 
+// Whether these are positions in the list of stations, in rising order and so with no repeats.
+pub spec fn names_stations_once(stations: [Point], failed: [Size]) -> Bool {
+  every i, index in failed { index < stations.size and (i == 0 or failed[i - 1] < index) }
+}
+
 // A weight for each station.
 pub spec data Mix { weights: List<Int> }
 
