@@ -3,13 +3,6 @@ part of fan
 proof fn angles_can_be_sorted(spokes: [Offset]) {
   require every spoke in spokes { not spoke.is_zero() }
   claim is_strict_weak_order(spokes, (a, b) => a.is_before(b))
-  prove every a in spokes {
-    every b in spokes {
-      every c in spokes { not a.is_before(c) or a.is_before(b) or b.is_before(c) }
-    }
-  } by {
-    plane.angle_order(a, b, c)
-  }
 }
 
 // Stations at the center have no spoke, and are in every half turn.

@@ -153,7 +153,6 @@ proof fn site_misses(survey: Survey, site: Point, start: Offset) {
 
   (stations, point) = (survey.fan.stations, survey.fan.center)
   half_turn_counts_side(stations, point, start)
-  prove terms.count_on(side_past(start), stations + [site], point) == survey.depth
 
   prove terms.has_depth(stations + [site], point, survey.depth)
 }
