@@ -4,9 +4,9 @@
 // station. So the emptiest sides are among the half turns that start just past a station.
 import ./fan { Fan, half_turn_count }
 import ./plane { Offset, Point }
-import ./terms { Side }
+import ./terms { Share, Side }
 
-part proofs/survey
+part proofs/outages, proofs/survey
 
 const east = Offset { x: 1, y: 0 }
 
@@ -25,6 +25,28 @@ pub type Survey {
 
 // The stations that fail, by their positions in the list of stations, in rising order.
 pub type Outage = List<Size>
+
+// A point stays surrounded whenever fewer stations than its depth fail, and no more may.
+pub proof fn depth_counts_failures(stations: [Point], point: Point, failures: Int) {
+  require stations.size <= Size.max_items()
+  claim terms.survives(stations, point, failures) == (failures < terms.depth(stations, point))
+
+  depth = terms.depth(stations, point)
+  terms.depth_exists(stations, point)
+  prove every failed: List<Size> {
+    if terms.is_exposed(stations, failed, point) { failed.size >= depth }
+  } by {
+    no_outage_is_below(stations, failed, point, depth)
+  }
+
+  prove every side: Side {
+    if terms.count_on(side, stations, point) <= failures {
+      not terms.survives(stations, point, failures)
+    }
+  } by {
+    terms.empty_side_exposes(side, stations, terms.side_outage(side, stations, point), point)
+  }
+}
 
 pub fn Survey.new(stations: [Point], point: Point) -> Survey {
   claim result.fan.stations == stations and result.fan.center == point

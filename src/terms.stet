@@ -48,6 +48,10 @@ pub spec fn names_stations_once(stations: [Point], failed: [Size]) -> Bool {
   every i, index in failed { index < stations.size and (i == 0 or failed[i - 1] < index) }
 }
 
+pub spec fn is_lost(failed: [Size], index: Int) -> Bool {
+  any lost in failed { lost == index }
+}
+
 // A weight for each station.
 pub spec data Mix { weights: List<Int> }
 
@@ -67,4 +71,13 @@ pub spec fn is_average(mix: Mix, stations: [Point], failed: [Size], point: Point
 // too.
 pub spec fn is_exposed(stations: [Point], failed: [Size], point: Point) -> Bool {
   every mix: Mix { not is_average(mix, stations, failed, point) }
+}
+
+// Whether the point stays in the hull of the working stations, whichever `failures` or fewer fail.
+pub spec fn survives(stations: [Point], point: Point, failures: Int) -> Bool {
+  every failed: List<Size> {
+    if names_stations_once(stations, failed) and failed.size <= failures {
+      not is_exposed(stations, failed, point)
+    }
+  }
 }

@@ -38,3 +38,100 @@ pub proof fn midpoint_is_not_exposed(a: Point, b: Point, middle: Point) {
 
   prove is_average(Mix { weights: [1, 1] }, [a, b], [], middle)
 }
+
+// One station's part in an average.
+pub spec data Share { index: Int, weight: Int }
+
+spec fn share_at(share: Share, index: Int) -> Int {
+  if index == share.index { share.weight } else { 0 }
+}
+
+// A point that's an average of three working stations isn't exposed. They needn't differ.
+pub proof fn triangle_surrounds(
+  stations: [Point],
+  failed: [Size],
+  point: Point,
+  a: Share,
+  b: Share,
+  c: Share,
+) {
+  require 0 <= a.index < stations.size, 0 <= b.index < stations.size, 0 <= c.index < stations.size
+  require not is_lost(failed, a.index), not is_lost(failed, b.index), not is_lost(failed, c.index)
+  require a.weight > 0, b.weight >= 0, c.weight >= 0
+  require a.weight * (stations[a.index].x - point.x)
+      + b.weight * (stations[b.index].x - point.x)
+      + c.weight * (stations[c.index].x - point.x)
+    == 0
+  require a.weight * (stations[a.index].y - point.y)
+      + b.weight * (stations[b.index].y - point.y)
+      + c.weight * (stations[c.index].y - point.y)
+    == 0
+  claim not is_exposed(stations, failed, point)
+
+  mix = Mix {
+    weights: range_list(0, stations.size)
+      .map(i => share_at(a, i) + share_at(b, i) + share_at(c, i)),
+  }
+
+  three_shares_add_up(mix, a, b, c, stations.size, i => (stations.get(i)?.x else 0) - point.x)
+  three_shares_add_up(mix, a, b, c, stations.size, i => (stations.get(i)?.y else 0) - point.y)
+  prove weight(mix, a.index) > 0
+  prove is_average(mix, stations, failed, point)
+}
+
+proof fn three_shares_add_up(
+  mix: Mix,
+  a: Share,
+  b: Share,
+  c: Share,
+  count: Int,
+  value: fn(Int) -> Int,
+) {
+  require count >= 0
+  require every i in 0..count {
+    weight(mix, i) == share_at(a, i) + share_at(b, i) + share_at(c, i)
+  }
+
+  claim range_list(0, count).sum(i => weight(mix, i) * value(i))
+    == (if 0 <= a.index < count { a.weight * value(a.index) } else { 0 })
+      + (if 0 <= b.index < count { b.weight * value(b.index) } else { 0 })
+      + (if 0 <= c.index < count { c.weight * value(c.index) } else { 0 })
+
+  if count > 0 { three_shares_add_up(mix, a, b, c, count - 1, value) }
+}
+
+// Every point has a depth, since a count can't fall forever.
+pub proof fn depth_exists(stations: [Point], point: Point) {
+  claim has_depth(stations, point, depth(stations, point))
+
+  emptiest_side_exists(Side { x: 1, y: 0 }, stations, point)
+}
+
+proof fn emptiest_side_exists(side: Side, stations: [Point], point: Point) {
+  require is_proper(side)
+  claim has_depth(stations, point, depth(stations, point))
+  decreases count_on(side, stations, point)
+
+  prove every other: Side {
+    if count_on(other, stations, point) < count_on(side, stations, point) {
+      has_depth(stations, point, depth(stations, point))
+    }
+  } by {
+    emptiest_side_exists(other, stations, point)
+  }
+
+  prove has_depth(stations, point, depth(stations, point))
+    or has_depth(stations, point, count_on(side, stations, point))
+}
+
+// The outage that takes every station on one side.
+pub spec fn side_outage(side: Side, stations: [Point], point: Point) -> [Size] {
+  require stations.size <= Size.max_items()
+  claim result.size == count_on(side, stations, point)
+  claim names_stations_once(stations, result)
+  claim every i, station in stations { height(side, point, station) < 0 or is_lost(result, i) }
+
+  last = stations.last() else return []
+  earlier = side_outage(side, stations[..stations.size - 1], point)
+  if height(side, point, last) >= 0 { earlier + [Size(stations.size - 1)] } else { earlier }
+}

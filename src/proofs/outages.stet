@@ -1,0 +1,183 @@
+// An outage exposes a point only by taking every station in some half turn. So none that does is
+// smaller than the depth, and those of just that size are the emptiest half turns.
+part of survey
+
+spec fn is_working(stations: [Point], failed: [Size], index: Int) -> Bool {
+  0 <= index < stations.size and not terms.is_lost(failed, index)
+}
+
+// The working station that's furthest left, among the first `count`.
+spec fn last_working(stations: [Point], failed: [Size], point: Point, count: Int) -> Int? {
+  require 0 <= count <= stations.size
+  claim if result is some(index) { index < count and is_working(stations, failed, index) }
+  claim if result is none {
+    every index in 0..count { terms.is_lost(failed, index) }
+  }
+
+  if count == 0 { return none }
+  earlier = last_working(stations, failed, point, count - 1)
+  if terms.is_lost(failed, count - 1) { return earlier }
+  if earlier is some(index)
+      and not point.to(stations[index]).half_turn_has(point.to(stations[count - 1])) {
+    earlier
+  } else {
+    count - 1
+  }
+}
+
+// A point is between two stations that are straight across from each other, and in a triangle whose
+// corners each turn left from the one before.
+proof fn exposed_point_is_not_circled(
+  stations: [Point],
+  failed: [Size],
+  point: Point,
+  i: Int,
+  j: Int,
+  k: Int,
+) {
+  require is_working(stations, failed, i),
+    is_working(stations, failed, j),
+    is_working(stations, failed, k)
+  require point.to(stations[i]).half_turn_has(point.to(stations[j]))
+  require point.to(stations[j]).half_turn_has(point.to(stations[k]))
+  require point.to(stations[k]).cross(point.to(stations[i])) >= 0
+  claim not terms.is_exposed(stations, failed, point)
+
+  (a, b, c) = (point.to(stations[i]), point.to(stations[j]), point.to(stations[k]))
+  if a.cross(b) == 0 {
+    pair_surrounds(stations, failed, point, i, j)
+  } else {
+    terms.triangle_surrounds(
+      stations,
+      failed,
+      point,
+      Share { index: k, weight: a.cross(b) },
+      Share { index: i, weight: b.cross(c) },
+      Share { index: j, weight: c.cross(a) },
+    )
+  }
+}
+
+proof fn pair_surrounds(stations: [Point], failed: [Size], point: Point, i: Int, j: Int) {
+  require is_working(stations, failed, i), is_working(stations, failed, j)
+  require point.to(stations[i]).cross(point.to(stations[j])) == 0
+  require point.to(stations[i]).dot(point.to(stations[j])) <= 0
+  claim not terms.is_exposed(stations, failed, point)
+
+  (a, b) = (point.to(stations[i]), point.to(stations[j]))
+  unused = Share { index: i, weight: 0 }
+  if a.is_zero() {
+    terms.triangle_surrounds(stations, failed, point, Share { index: i, weight: 1 }, unused, unused)
+  } else {
+    prove a.dot(a) > 0
+    prove a.dot(a) * b.x - a.dot(b) * a.x == -a.y * a.cross(b)
+    prove a.dot(a) * b.y - a.dot(b) * a.y == a.x * a.cross(b)
+    terms.triangle_surrounds(
+      stations,
+      failed,
+      point,
+      Share { index: j, weight: a.dot(a) },
+      Share { index: i, weight: -a.dot(b) },
+      unused,
+    )
+  }
+}
+
+proof fn last_half_turn_is_lost(
+  stations: [Point],
+  failed: [Size],
+  point: Point,
+  count: Int,
+  last: Int,
+  index: Int,
+) {
+  require terms.is_exposed(stations, failed, point), 0 <= index < count <= stations.size
+  require last_working(stations, failed, point, count) == last, is_working(stations, failed, index)
+  claim not point.to(stations[last]).half_turn_has(point.to(stations[index]))
+
+  if index == last {
+    if point.to(stations[last]).half_turn_has(point.to(stations[index])) {
+      pair_surrounds(stations, failed, point, last, last)
+    }
+  } else if index < count - 1
+      and last_working(stations, failed, point, count - 1) is some(earlier) {
+    last_half_turn_is_lost(stations, failed, point, count - 1, earlier, index)
+    if last != earlier and point.to(stations[last]).half_turn_has(point.to(stations[index])) {
+      exposed_point_is_not_circled(stations, failed, point, earlier, last, index)
+    }
+  }
+}
+
+// Where a half turn starts in which every station has failed, if the point is exposed.
+spec fn lost_start(stations: [Point], failed: [Size], point: Point) -> Offset {
+  if last_working(stations, failed, point, stations.size) is some(last) {
+    point.to(stations[last])
+  } else {
+    east
+  }
+}
+
+spec fn loses_half_turn(stations: [Point], failed: [Size], point: Point, start: Offset) -> Bool {
+  every index, station in stations {
+    if start.half_turn_has(point.to(station)) { terms.is_lost(failed, index) }
+  }
+}
+
+proof fn exposure_takes_half_turn(stations: [Point], failed: [Size], point: Point) {
+  require terms.is_exposed(stations, failed, point)
+  claim loses_half_turn(stations, failed, point, lost_start(stations, failed, point))
+  claim not lost_start(stations, failed, point).is_zero()
+
+  if last_working(stations, failed, point, stations.size) is some(last) {
+    last_half_turn_is_lost(stations, failed, point, stations.size, last, last)
+    prove every index, station in stations {
+      if not terms.is_lost(failed, index) {
+        not point.to(stations[last]).half_turn_has(point.to(station))
+      }
+    } by {
+      last_half_turn_is_lost(stations, failed, point, stations.size, last, index)
+    }
+  }
+}
+
+// The positions of the stations in a half turn.
+spec fn half_turn_members(stations: [Point], point: Point, start: Offset) -> [Int] {
+  claim result.size == half_turn_count(stations, point, start)
+  claim every index in result {
+    0 <= index < stations.size and start.half_turn_has(point.to(stations[index]))
+  }
+
+  claim result.all_distinct(index => index)
+
+  last = stations.last() else return []
+  earlier = half_turn_members(stations[..stations.size - 1], point, start)
+  if start.half_turn_has(point.to(last)) { earlier + [stations.size - 1] } else { earlier }
+}
+
+// An outage that takes a half turn is at least as large, and if it's no larger it takes nothing
+// else.
+proof fn outage_holds_half_turn(stations: [Point], failed: [Size], point: Point, start: Offset) {
+  require loses_half_turn(stations, failed, point, start)
+  claim failed.size >= half_turn_count(stations, point, start)
+  claim if failed.size == half_turn_count(stations, point, start) {
+    every lost in failed {
+      lost < stations.size and start.half_turn_has(point.to(stations[lost]))
+    }
+  }
+
+  pigeonhole(
+    half_turn_members(stations, point, start),
+    index => index,
+    failed.map(lost => Int(lost)),
+  )
+}
+
+proof fn no_outage_is_below(stations: [Point], failed: [Size], point: Point, depth: Int) {
+  require terms.has_depth(stations, point, depth), terms.is_exposed(stations, failed, point)
+  claim failed.size >= depth
+
+  start = lost_start(stations, failed, point)
+  exposure_takes_half_turn(stations, failed, point)
+  outage_holds_half_turn(stations, failed, point, start)
+  half_turn_counts_side(stations, point, start)
+}
