@@ -20,6 +20,8 @@ pub type Survey {
   claim every start in @weak_starts {
     not start.is_zero() and half_turn_count(@fan.stations, @fan.center, start) == @depth
   }
+  claim every start in @weak_starts { @fan.spokes.has(start) }
+  claim @weak_starts.strictly_sorted((a, b) => a.is_before(b))
   claim has_every_weak_start(@fan.stations, @fan.center, @depth, @weak_starts)
   claim if @weak_starts.is_empty() { @depth == @fan.stations.size }
 
@@ -61,6 +63,8 @@ pub fn Survey.new(stations: [Point], point: Point) -> Survey {
       not start.is_zero() and half_turn_count(stations, point, start) == depth
     }
 
+    invariant every start in weak_starts { fan.spokes[..done].has(start) }
+    invariant weak_starts.strictly_sorted((a, b) => a.is_before(b))
     invariant every seen in fan.spokes[..done] {
       is_covered(stations, point, depth, weak_starts, seen)
     }
@@ -72,7 +76,10 @@ pub fn Survey.new(stations: [Point], point: Point) -> Survey {
     }
 
     is_repeat = weak_starts.last() is some(previous) and previous.has_angle_of(spoke)
-    if count == depth and not is_repeat { weak_starts.push(spoke) }
+    if count == depth and not is_repeat {
+      proof new_angle_comes_last(weak_starts, spoke)
+      weak_starts.push(spoke)
+    }
   }
 
   prove every station in stations { station == point or fan.spokes.has(point.to(station)) }
@@ -83,22 +90,39 @@ pub fn Survey.new(stations: [Point], point: Point) -> Survey {
 // Lists every smallest outage that leaves the point outside the hull of the remaining stations. If
 // it's outside already, that's the outage in which nothing fails.
 pub fn Survey.smallest_outages(self) -> List<Outage> {
-  claim not result.is_empty()
-  claim every outage in result { terms.names_stations_once(@fan.stations, outage) }
-  claim every outage in result {
-    outage.size == @depth and terms.is_exposed(@fan.stations, outage, @fan.center)
-  }
+  claim terms.are_smallest_outages(@fan.stations, @fan.center, result)
 
   // If all the stations are at the point itself, any half turn holds them all.
   proof half_turn_counts_side(@fan.stations, @fan.center, east)
-  if @weak_starts.is_empty() { return [@outage_from(east)] }
-  @weak_starts.map(start => @outage_from(start))
+  outages: List<Outage> = if @weak_starts.is_empty() {
+    [@outage_from(east)]
+  } else {
+    @weak_starts.map(start => @outage_from(start))
+  }
+
+  prove every i in 0..outages.size {
+    every j in 0..i { outages[i] != outages[j] }
+  } by {
+    outages_differ(@fan, @weak_starts[j], @weak_starts[i], outages[j], outages[i])
+  }
+
+  prove every failed: List<Size> {
+    if terms.names_stations_once(@fan.stations, failed)
+        and terms.is_exposed(@fan.stations, failed, @fan.center) {
+      failed.size > @depth or outages.has(failed)
+    }
+  } by {
+    no_outage_is_missed(self, outages, failed)
+  }
+
+  outages
 }
 
 fn Survey.outage_from(self, start: Offset) -> Outage {
   claim result.size == half_turn_count(@fan.stations, @fan.center, start)
   claim terms.names_stations_once(@fan.stations, result)
   claim terms.is_exposed(@fan.stations, result, @fan.center)
+  claim is_half_turn(@fan.stations, result, @fan.center, start)
 
   var outage = List<Size>()
   for index, station in @fan.stations {

@@ -81,3 +81,19 @@ pub spec fn survives(stations: [Point], point: Point, failures: Int) -> Bool {
     }
   }
 }
+
+// Whether these are the smallest outages that expose the point: all of them, and each just once.
+pub spec fn are_smallest_outages(stations: [Point], point: Point, outages: [List<Size>]) -> Bool {
+  not outages.is_empty()
+    and outages.all_distinct(outage => outage)
+    and (every outage in outages {
+      names_stations_once(stations, outage)
+        and outage.size == depth(stations, point)
+        and is_exposed(stations, outage, point)
+    })
+    and every failed: List<Size> {
+      if names_stations_once(stations, failed) and is_exposed(stations, failed, point) {
+        failed.size > depth(stations, point) or outages.has(failed)
+      }
+    }
+}

@@ -185,3 +185,14 @@ proof fn site_deepens(survey: Survey, site: Point) {
     survey.depth + 1,
   )
 }
+
+proof fn new_angle_comes_last(starts: [Offset], spoke: Offset) {
+  require not spoke.is_zero(), starts.strictly_sorted((a, b) => a.is_before(b))
+  require every start in starts { not start.is_zero() and not spoke.is_before(start) }
+  require if starts.last() is some(last) { not last.has_angle_of(spoke) }
+  claim (starts + [spoke]).strictly_sorted((a, b) => a.is_before(b))
+
+  prove every start in starts { start.is_before(spoke) } by {
+    plane.angle_order(start, spoke, starts[starts.size - 1])
+  }
+}
