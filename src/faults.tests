@@ -1,4 +1,4 @@
-import ./model { at }
+import ./model { Cell, Cells, at }
 
 const line = List.filled_by(7, index => at(index, 0))
 
@@ -20,4 +20,40 @@ test "outages are listed at the shallowest points, and wherever the failures are
 test "a point is safe only if it's deeper than the number of failures" {
   expect [0, 1, 2, 3].map(depth => standing(depth, 2)) == [:outside, :at_risk, :at_risk, :safe]
   expect [0, 1].map(depth => standing(depth, 0)) == [:outside, :safe]
+}
+
+type Name = a | b | c
+type Rows = List<(Name, Cell)> where it.size <= 6
+
+test "faults match a plain model, in the order of their first rows" (
+  cells: Cells,
+  named_cells: Rows,
+) {
+  failures = each(0, 2)
+  stations = model.place_all(cells)
+  rows = named_cells.map(((name, cell)) => Place { name: name.name, point: model.place(cell) })
+  var names = List<Text>(), expected = List<Fault>()
+  for place in rows { _ = names.push_unique(place.name) }
+  for name in names {
+    along = rows.filter(place => place.name == name).map(place => place.point)
+    least = along.map(point => model.depth(stations, point)).sorted()[0]
+    points = along.map(point => {
+      depth = model.depth(stations, point)
+      is_listed = depth == least or depth <= failures
+      FaultPoint {
+        point,
+        depth,
+        outages: if is_listed { model.smallest_outages(stations, point) } else { [] },
+      }
+    })
+
+    expected.push(Fault { name, depth: least, points })
+  }
+
+  var found = assess(stations, rows, failures)
+  for edit fault in found {
+    for edit along in fault.points { along.outages.sort() }
+  }
+
+  expect found == expected
 }
