@@ -53,7 +53,13 @@ pub fn parse(text: Str, names: Names) -> List<Place> {
   places
 }
 
-pub fn points(places: [Place]) -> List<Point> { places.map(place => place.point) }
+pub fn points(places: [Place]) -> List<Point> {
+  claim result == positions(places)
+
+  places.map(place => place.point)
+}
+
+pub spec fn positions(places: [Place]) -> [Point] { places.map(place => place.point) }
 
 fn find_column(header: [Text], name: Str) -> Size {
   header.find_where(column => column == name) else fail Problem.missing_column(name)

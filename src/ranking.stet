@@ -11,27 +11,33 @@ pub data Prospect {
   points_deepened: Size,
 }
 
+// Whether every site is there once with its true worst depth, and no site above it has a smaller
+// one.
+pub spec fn is_ranking(
+  stations: [Point],
+  fault_points: [Point],
+  sites: [Point],
+  ranked: [Prospect],
+) -> Bool {
+  ranked.size == sites.size
+    and (every site in 0..sites.size {
+      any prospect in ranked { prospect.site == site }
+    })
+    and (every prospect in ranked {
+      prospect.site < sites.size
+        and terms.is_worst_depth(
+          stations + [sites[prospect.site]],
+          fault_points,
+          prospect.worst_depth,
+        )
+    })
+    and every i in 1..ranked.size { ranked[i - 1].worst_depth >= ranked[i].worst_depth }
+}
+
 // Returns a prospect for each site, best first.
 pub fn rank(stations: [Point], fault_points: [Point], sites: [Point]) -> List<Prospect> {
   require not fault_points.is_empty()
-
-  // Every site is there once.
-  claim result.size == sites.size
-  claim every site in 0..sites.size {
-    any prospect in result { prospect.site == site }
-  }
-
-  // Its worst depth is the true one, and no site above it has a smaller one.
-  claim every prospect in result {
-    prospect.site < sites.size
-      and terms.is_worst_depth(
-        stations + [sites[prospect.site]],
-        fault_points,
-        prospect.worst_depth,
-      )
-  }
-
-  claim every i in 1..result.size { result[i - 1].worst_depth >= result[i].worst_depth }
+  claim is_ranking(stations, fault_points, sites, result)
 
   prospects(stations, fault_points, sites).sorted_by(prospect => {
     (-prospect.worst_depth, prospect.points_at_worst, -prospect.points_deepened, prospect.site)

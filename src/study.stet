@@ -1,32 +1,42 @@
 // All that a run finds out about a network.
 import ./faults { Fault }
-import ./places { Place }
+import ./places { Place, positions }
 import ./ranking { Prospect }
 import ./regions { Region }
 
-pub data Study {
-  stations: List<Place>,
-  sites: List<Place>,
-  failures: Size,
-  regions: List<Region>,
-  faults: List<Fault>,
-  ranking: List<Prospect>,
+// Only `Study.new` makes one, so its claims cover all that the report and the map are given.
+pub type Study {
+  pub readonly stations: List<Place>,
+  pub readonly sites: List<Place>,
+  pub readonly failures: Size,
+  pub readonly regions: List<Region>,
+  pub readonly faults: List<Fault>,
+  pub readonly ranking: List<Prospect>,
 }
 
 pub fn Study.new(stations: [Place], fault_rows: [Place], sites: [Place], failures: Size) -> Study {
   require sites.is_empty() or not fault_rows.is_empty()
+  claim result.stations == stations and result.sites == sites and result.failures == failures
+  claim faults.are_faults_of(fault_rows, result.faults)
+  claim every fault in result.faults { faults.is_assessed(positions(stations), fault, failures) }
+  claim ranking.is_ranking(
+    positions(stations),
+    positions(fault_rows),
+    positions(sites),
+    result.ranking,
+  )
 
-  positions = places.points(stations)
+  network = places.points(stations)
   Study {
     stations,
     sites,
     failures,
-    regions: regions.nested(positions),
-    faults: faults.assess(positions, fault_rows, failures),
+    regions: regions.nested(network),
+    faults: faults.assess(network, fault_rows, failures),
     ranking: if sites.is_empty() {
       []
     } else {
-      ranking.rank(positions, places.points(fault_rows), places.points(sites))
+      ranking.rank(network, places.points(fault_rows), places.points(sites))
     },
   }
 }
