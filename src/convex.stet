@@ -1,10 +1,8 @@
 // A convex shape that's cut down by half-planes, exactly. It's kept as its edges' lines and not its
 // corners, which are fractions. So it can shrink to a segment or a point, and still isn't empty.
 import big { Integer }
+import ./half_planes { HalfPlane }
 import ./plane { Coordinate, Offset, Point }
-
-// The ground on or to the left of a line.
-pub data HalfPlane { through: Point, along: Offset }
 
 // The edges are in order of angle, and each turns left from the one before by less than a half
 // turn. An edge may have no length. The empty shape has no edges.

@@ -4,8 +4,9 @@
 // The half-planes whose lines pass through two stations are enough to say so, unless all the
 // stations line up. The four that face north, south, east and west then mark the ends.
 import parallel
-import ./convex { Convex, HalfPlane }
+import ./convex { Convex }
 import ./fan { Fan }
+import ./half_planes { HalfPlane }
 import ./plane { Point }
 
 // All the ground of at least this depth, with its edge. The corners go counterclockwise, and there

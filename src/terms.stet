@@ -97,3 +97,15 @@ pub spec fn are_smallest_outages(stations: [Point], point: Point, outages: [List
       }
     }
 }
+
+// Any place on the ground, even between the plane's points, as a region's corner may be. It's at
+// (x / scale, y / scale), and only counts if the scale is positive.
+pub spec data Spot { x: Int, y: Int, scale: Int }
+
+pub spec fn spot_at(point: Point) -> Spot { Spot { x: point.x, y: point.y, scale: 1 } }
+
+// Whether `other` is on this side of a line through the spot.
+pub spec fn is_on(side: Side, spot: Spot, other: Spot) -> Bool {
+  (side.x * other.x + side.y * other.y) * spot.scale
+    >= (side.x * spot.x + side.y * spot.y) * other.scale
+}

@@ -25,3 +25,18 @@ pub proof fn same_angle_same_half_turn(a: Offset, b: Offset, spoke: Offset) {
   require not a.is_zero(), not b.is_zero(), a.has_angle_of(b)
   claim a.half_turn_has(spoke) == b.half_turn_has(spoke)
 }
+
+// Whether the angles of a, b and c come in that order, going once round from some direction.
+pub spec fn go_round(a: Offset, b: Offset, c: Offset) -> Bool {
+  Int(b.is_before(a)) + Int(c.is_before(b)) + Int(a.is_before(c)) <= 1
+}
+
+// An angle that's under a half turn only has parts that are too.
+pub proof fn left_turn_splits(a: Offset, b: Offset, c: Offset) {
+  require not b.is_zero(), a.cross(c) > 0, go_round(a, b, c)
+  claim a.cross(b) >= 0 and b.cross(c) >= 0
+  claim a.cross(b) > 0 or a.has_angle_of(b)
+  claim b.cross(c) > 0 or b.has_angle_of(c)
+
+  turns_add_up(a, b, c, 0, 1)
+}
