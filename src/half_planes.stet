@@ -1,5 +1,6 @@
 // Half-planes, and the spots where their lines cross.
-import ./plane { Offset, Point }
+import big { Integer }
+import ./plane { Coordinate, Offset, Point }
 import ./terms { Side, Spot }
 
 part proofs/half_planes
@@ -34,4 +35,41 @@ pub spec fn crossing(a: HalfPlane, b: HalfPlane) -> Spot {
     y: b.through.y * turn(a, b) + b.along.y * steps,
     scale: turn(a, b),
   }
+}
+
+// The sign of the height in `other` of the spot where `b` turns left from `a`.
+pub fn crossing_side(a: HalfPlane, b: HalfPlane, other: HalfPlane) -> Int {
+  claim result == height(other, crossing(a, b)).sign()
+
+  (numerator, denominator) = crossing_fraction(a, b)
+  start = other.along.cross(other.through.to(b.through))
+  slope = other.along.cross(b.along)
+  prove start * denominator + slope * numerator == height(other, crossing(a, b))
+  product(start, denominator).compare(product(-slope, numerator))
+}
+
+pub fn rounded_crossing(a: HalfPlane, b: HalfPlane) -> Point {
+  (numerator, denominator) = crossing_fraction(a, b)
+  Point {
+    x: advance(b.through.x, b.along.x, numerator, denominator),
+    y: advance(b.through.y, b.along.y, numerator, denominator),
+  }
+}
+
+// Returns (n, d), where the lines cross at `b.through + b.along * n / d`.
+fn crossing_fraction(a: HalfPlane, b: HalfPlane) -> (i128, i128) {
+  (a.along.cross(b.through.to(a.through)), a.along.cross(b.along))
+}
+
+// Rounds `start + step * numerator / denominator`.
+fn advance(start: Int, step: Int, numerator: i128, denominator: i128) -> Coordinate {
+  scaled = product(start, denominator).add(product(step, numerator))
+  scaled.div_rounded(Integer.from_i128(denominator), :half_even)?.to_int()
+    else panic("neighboring edges meet inside the box that the shape began as")
+}
+
+fn product(a: i128, b: i128) -> Integer {
+  claim result.value() == a * b
+
+  Integer.from_i128(a).mul(Integer.from_i128(b))
 }
