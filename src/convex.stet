@@ -4,7 +4,7 @@ import ./half_planes { HalfPlane, crossing, height, rise, turn }
 import ./plane { Coordinate, Offset, Point }
 import ./terms { Side, Spot }
 
-part proofs/convex
+part proofs/convex, proofs/corners
 
 // The edges are in order of angle, and each turns left from the one before by less than a half
 // turn. An edge may have no length. The empty shape has no edges.
@@ -39,7 +39,12 @@ pub fn Convex.box(southwest: Point, northeast: Point) -> Convex {
   }
 }
 
-pub fn Convex.is_empty(self) -> Bool { @edges.is_empty() }
+pub fn Convex.is_empty(self) -> Bool {
+  claim result == every spot: Spot { not @has(spot) }
+
+  prove @edges.is_empty() or @has(corner_at(@edges, 0))
+  @edges.is_empty()
+}
 
 pub fn Convex.intersect(edit self, other: Convex) {
   claim every spot: Spot { @has(spot) == ((old self).has(spot) and other.has(spot)) }
@@ -96,14 +101,24 @@ pub fn Convex.cut(edit self, kept: HalfPlane) {
 // The corners, counterclockwise, each rounded to the nearest point of the plane. A segment has two,
 // and a point has one.
 pub fn Convex.corners(self) -> List<Point> {
+  claim terms.are_nearest(result, @exact_corners())
+
   var corners = List<Point>()
   for index in 0..@edges.size {
+    invariant terms.are_nearest(corners, distinct_corners(@edges, index))
+
     has_length = @corner_side(index, @edge(index + 1)) != 0
     if has_length { corners.push(@rounded_corner(index)) }
   }
 
   if corners.is_empty() and not @is_empty() { corners.push(@rounded_corner(0)) }
   corners
+}
+
+// The corners before they're rounded. `corners_span_shape` proves that their hull is the shape.
+pub spec fn Convex.exact_corners(self) -> [Spot] {
+  corners = distinct_corners(@edges, @edges.size)
+  if corners.is_empty() and not @edges.is_empty() { [corner_at(@edges, 0)] } else { corners }
 }
 
 // Indexes go round and round the shape. Corner i is where edge i starts.
@@ -150,7 +165,8 @@ fn Convex.corner_side(self, index: Int, half_plane: HalfPlane) -> Int {
 }
 
 fn Convex.rounded_corner(self, index: Int) -> Point {
-  proved require not @edges.is_empty()
+  proved require 0 <= index < @edges.size
+  claim terms.is_nearest(result, corner_at(@edges, index))
 
   half_planes.rounded_crossing(@edge(index - 1), @edge(index))
 }

@@ -49,6 +49,9 @@ pub fn crossing_side(a: HalfPlane, b: HalfPlane, other: HalfPlane) -> Int {
 }
 
 pub fn rounded_crossing(a: HalfPlane, b: HalfPlane) -> Point {
+  proved require turn(a, b) > 0
+  claim terms.is_nearest(result, crossing(a, b))
+
   (numerator, denominator) = crossing_fraction(a, b)
   Point {
     x: advance(b.through.x, b.along.x, numerator, denominator),
@@ -63,6 +66,9 @@ fn crossing_fraction(a: HalfPlane, b: HalfPlane) -> (i128, i128) {
 
 // Rounds `start + step * numerator / denominator`.
 fn advance(start: Int, step: Int, numerator: i128, denominator: i128) -> Coordinate {
+  proved require denominator > 0
+  claim 2 * ((result - start) * denominator - step * numerator).abs() <= denominator
+
   scaled = product(start, denominator).add(product(step, numerator))
   scaled.div_rounded(Integer.from_i128(denominator), :half_even)?.to_int()
     else panic("neighboring edges meet inside the box that the shape began as")

@@ -109,3 +109,21 @@ pub spec fn is_on(side: Side, spot: Spot, other: Spot) -> Bool {
   (side.x * other.x + side.y * other.y) * spot.scale
     >= (side.x * spot.x + side.y * spot.y) * other.scale
 }
+
+// Whether the spot is in the hull of these corners, so that no line has them all beyond it.
+pub spec fn is_in_hull(corners: [Spot], spot: Spot) -> Bool {
+  spot.scale > 0 and every side: Side {
+    any corner in corners { is_on(side, spot, corner) }
+  }
+}
+
+// Whether the point is within half a step of the spot, in both x and y.
+pub spec fn is_nearest(point: Point, spot: Spot) -> Bool {
+  spot.scale > 0
+    and 2 * (point.x * spot.scale - spot.x).abs() <= spot.scale
+    and 2 * (point.y * spot.scale - spot.y).abs() <= spot.scale
+}
+
+pub spec fn are_nearest(points: [Point], spots: [Spot]) -> Bool {
+  points.size == spots.size and every i, point in points { is_nearest(point, spots[i]) }
+}

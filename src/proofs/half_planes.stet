@@ -110,10 +110,7 @@ pub proof fn tip_is_highest(a: HalfPlane, b: HalfPlane, side: Side, spot: Spot) 
   require height(a, spot) >= 0, height(b, spot) >= 0
   claim terms.is_on(side, spot, crossing(a, b))
 
-  tip = crossing(a, b)
-  prove (side.x * tip.x + side.y * tip.y) * spot.scale
-      - (side.x * spot.x + side.y * spot.y) * tip.scale
-    == times(rise(side, a), height(b, spot)) - times(rise(side, b), height(a, spot))
+  climb_to_tip(a, b, side, spot)
 }
 
 // Positive if the line runs into that side.
@@ -145,4 +142,30 @@ pub proof fn further_in_is_inside(half_plane: HalfPlane, spot: Spot, other: Spot
   claim height(half_plane, other) >= 0
 
   prove times(height(half_plane, other), spot.scale) >= times(height(half_plane, spot), other.scale)
+}
+
+// A spot that's on two lines is where they cross, though its scale may differ.
+pub proof fn lines_cross_once(a: HalfPlane, b: HalfPlane, side: Side, spot: Spot) {
+  require height(a, spot) == 0, height(b, spot) == 0
+  claim terms.is_on(side, spot, crossing(a, b))
+
+  climb_to_tip(a, b, side, spot)
+}
+
+proof fn climb_to_tip(a: HalfPlane, b: HalfPlane, side: Side, spot: Spot) {
+  claim (side.x * crossing(a, b).x + side.y * crossing(a, b).y) * spot.scale
+      - (side.x * spot.x + side.y * spot.y) * crossing(a, b).scale
+    == times(rise(side, a), height(b, spot)) - times(rise(side, b), height(a, spot))
+}
+
+pub proof fn hull_is_inside(half_plane: HalfPlane, corners: [Spot], spot: Spot) {
+  require every corner in corners { corner.scale > 0 and height(half_plane, corner) >= 0 }
+  require terms.is_in_hull(corners, spot)
+  claim height(half_plane, spot) >= 0
+
+  outward = Side { x: half_plane.along.y, y: -half_plane.along.x }
+  prove any corner in corners { terms.is_on(outward, spot, corner) }
+  if corners.first_where(corner => terms.is_on(outward, spot, corner)) is some(outer) {
+    further_in_is_inside(half_plane, outer, spot)
+  }
 }

@@ -135,3 +135,23 @@ pub spec fn side_outage(side: Side, stations: [Point], point: Point) -> [Size] {
   earlier = side_outage(side, stations[..stations.size - 1], point)
   if height(side, point, last) >= 0 { earlier + [Size(stations.size - 1)] } else { earlier }
 }
+
+pub proof fn is_on_chains(side: Side, a: Spot, b: Spot, c: Spot) {
+  require a.scale > 0, b.scale > 0, c.scale > 0, is_on(side, a, b), is_on(side, b, c)
+  claim is_on(side, a, c)
+
+  fractions_chain(
+    side.x * a.x + side.y * a.y,
+    a.scale,
+    side.x * b.x + side.y * b.y,
+    b.scale,
+    side.x * c.x + side.y * c.y,
+    c.scale,
+  )
+}
+
+proof fn fractions_chain(a: Int, a_scale: Int, b: Int, b_scale: Int, c: Int, c_scale: Int) {
+  require a_scale > 0, b_scale > 0, c_scale > 0
+  require b * a_scale >= a * b_scale, c * b_scale >= b * c_scale
+  claim c * a_scale >= a * c_scale
+}
