@@ -1,6 +1,5 @@
+import ./half_planes { left_of }
 import ./model { Cell, at, fine_scale }
-
-fn left_of(from: Point, to: Point) -> HalfPlane { HalfPlane { through: from, along: from.to(to) } }
 
 test "a box shrinks to a triangle, a segment, a point and nothing" {
   far = each(4, plane.max_coordinate)

@@ -8,6 +8,10 @@ part proofs/half_planes
 // The ground on or to the left of a line.
 pub data HalfPlane { through: Point, along: Offset }
 
+pub fn left_of(from: Point, to: Point) -> HalfPlane {
+  HalfPlane { through: from, along: from.to(to) }
+}
+
 // Positive inside the half-plane, zero on its line and negative outside.
 pub spec fn height(half_plane: HalfPlane, spot: Spot) -> Int {
   opaque

@@ -3,6 +3,7 @@
 // As a line turns about the point, the count on one side can only fall just after the line passes a
 // station. So the emptiest sides are among the half turns that start just past a station.
 import ./fan { Fan, half_turn_count }
+import ./hull { lean }
 import ./plane { Offset, Point }
 import ./terms { Share, Side }
 

@@ -18,7 +18,7 @@ proof fn signs_add_up(a: HalfPlane, b: HalfPlane, c: HalfPlane, spot: Spot) {
 }
 
 // A product, of which a proof needs only the sign.
-spec fn times(a: Int, b: Int) -> Int {
+pub spec fn times(a: Int, b: Int) -> Int {
   opaque
 
   claim (result == 0) == (a == 0 or b == 0)

@@ -2,35 +2,6 @@
 // starts at a station, and every half turn is a side.
 part of survey
 
-spec fn lean(side: Side, offset: Offset) -> Int { side.x * offset.x + side.y * offset.y }
-
-// Of two offsets that are both off a side, the one further left starts a half turn without the
-// other.
-proof fn off_side_pair(side: Side, a: Offset, b: Offset) {
-  require lean(side, a) < 0, lean(side, b) < 0, a.cross(b) <= 0
-  claim not a.half_turn_has(b)
-  prove a.dot(b) * lean(side, a) + a.cross(b) * (side.y * a.x - side.x * a.y)
-    == a.dot(a) * lean(side, b)
-  prove a.dot(a) > 0
-}
-
-proof fn off_side_order(side: Side, a: Offset, b: Offset, c: Offset) {
-  require lean(side, a) < 0, lean(side, b) < 0, lean(side, c) < 0
-  require a.cross(b) <= 0, b.cross(c) <= 0
-  claim a.cross(c) <= 0
-
-  // In this identity, the signs of two products settle that of the third.
-  plane.turns_add_up(a, b, c, side.x, side.y)
-  negative_factor(a.cross(b), lean(side, c))
-  negative_factor(b.cross(c), lean(side, a))
-  negative_factor(a.cross(c), lean(side, b))
-}
-
-proof fn negative_factor(value: Int, factor: Int) {
-  require factor < 0
-  claim (value * factor >= 0) == (value <= 0)
-}
-
 // The station that's furthest left among those that are off a side.
 spec fn last_off_side(side: Side, stations: [Point], point: Point) -> Point? {
   claim if result is some(found) { stations.has(found) and lean(side, point.to(found)) < 0 }
@@ -58,7 +29,7 @@ proof fn none_is_further_left(
   rest = stations[..stations.size - 1]
   if index < rest.size and last_off_side(side, rest, point) is some(earlier) {
     none_is_further_left(side, rest, point, earlier, index)
-    off_side_order(side, point.to(found), point.to(earlier), point.to(stations[index]))
+    hull.off_side_order(side, point.to(found), point.to(earlier), point.to(stations[index]))
   }
 }
 
@@ -78,7 +49,7 @@ proof fn no_side_is_below(stations: [Point], point: Point, depth: Int, side: Sid
       if lean(side, point.to(station)) < 0 { not start.half_turn_has(point.to(station)) }
     } by {
       none_is_further_left(side, stations, point, found, index)
-      off_side_pair(side, start, point.to(station))
+      hull.off_side_pair(side, start, point.to(station))
     }
 
     prove half_turn_count(stations, point, start) <= terms.count_on(side, stations, point)
