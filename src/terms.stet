@@ -127,3 +127,28 @@ pub spec fn is_nearest(point: Point, spot: Spot) -> Bool {
 pub spec fn are_nearest(points: [Point], spots: [Spot]) -> Bool {
   points.size == spots.size and every i, point in points { is_nearest(point, spots[i]) }
 }
+
+pub spec fn count_at(side: Side, stations: [Point], spot: Spot) -> Int {
+  stations.count(station => is_on(side, spot, spot_at(station)))
+}
+
+// Whether the spot has at least this depth.
+pub spec fn is_as_deep(stations: [Point], spot: Spot, least: Int) -> Bool {
+  spot.scale > 0 and every side: Side { count_at(side, stations, spot) >= least }
+}
+
+pub spec data Outline { corners: List<Spot> }
+
+// Whether the outline's hull is all the ground of at least this depth, and no other ground.
+pub spec fn encloses_depth(stations: [Point], outline: Outline, least: Int) -> Bool {
+  every spot: Spot {
+    is_in_hull(outline.corners, spot) == is_as_deep(stations, spot, least)
+  }
+}
+
+// Whether there's some ground of at least this depth, and these are its corners once rounded.
+pub spec fn are_region_corners(stations: [Point], corners: [Point], least: Int) -> Bool {
+  not corners.is_empty() and any outline: Outline {
+    encloses_depth(stations, outline, least) and are_nearest(corners, outline.corners)
+  }
+}
