@@ -1,8 +1,11 @@
 // All that a run finds out about a network.
 import ./faults { Fault }
 import ./places { Place, positions }
+import ./plane { Point }
 import ./ranking { Prospect }
 import ./regions { Region }
+import ./survey
+import ./terms { Spot }
 
 // Only `Study.new` makes one, so its claims cover all that the report and the map are given.
 pub type Study {
@@ -13,6 +16,7 @@ pub type Study {
   pub readonly faults: List<Fault>,
   pub readonly ranking: List<Prospect>,
 }
+  claim regions.are_regions(positions(@stations), @regions)
 
 pub fn Study.new(stations: [Place], fault_rows: [Place], sites: [Place], failures: Size) -> Study {
   require sites.is_empty() or not fault_rows.is_empty()
@@ -46,6 +50,34 @@ pub fn Study.safe_depth(self) -> Int { @failures + 1 }
 
 // Returns none if so many failures can expose any point.
 pub fn Study.safe_region(self) -> read Region? {
+  // The safe ground has every point that stays surrounded whichever stations fail, and no other.
+  claim if result is some(region) {
+    terms.are_safe_corners(positions(@stations), region.corners, @failures)
+  }
+
+  claim if result is none {
+    every point: Point { not terms.survives(positions(@stations), point, @failures) }
+  }
+
+  // It's reported even if it's too small to hold any of the plane's points.
+  claim (result is not none)
+    == any spot: Spot { terms.is_as_deep(positions(@stations), spot, @failures + 1) }
+
+  prove every point: Point {
+    terms.survives(positions(@stations), point, @failures)
+      == terms.is_as_deep(positions(@stations), terms.spot_at(point), @failures + 1)
+  } by {
+    survey.depth_counts_failures(positions(@stations), point, @failures)
+    terms.spot_has_depth_of_point(positions(@stations), point, @failures + 1)
+  }
+
+  prove if @failures < @regions.size {
+    @regions[@failures].depth == @failures + 1
+      and any spot: Spot { terms.is_as_deep(positions(@stations), spot, @failures + 1) }
+  } by {
+    terms.region_has_ground(positions(@stations), @regions[@failures].corners, @failures + 1)
+  }
+
   @regions.first_where(region => region.depth == @safe_depth())
 }
 

@@ -152,3 +152,12 @@ pub spec fn are_region_corners(stations: [Point], corners: [Point], least: Int) 
     encloses_depth(stations, outline, least) and are_nearest(corners, outline.corners)
   }
 }
+
+// Whether these, once rounded, are the corners of just the ground that survives so many failures.
+pub spec fn are_safe_corners(stations: [Point], corners: [Point], failures: Int) -> Bool {
+  any outline: Outline {
+    are_nearest(corners, outline.corners) and every point: Point {
+      is_in_hull(outline.corners, spot_at(point)) == survives(stations, point, failures)
+    }
+  }
+}
