@@ -1,4 +1,5 @@
 import random
+import ./fractions { Position }
 import ./model { Cell, Cells, at, fine_scale }
 import ./survey { Survey }
 
@@ -48,5 +49,61 @@ test "in a larger network, a point is in as many regions as its depth" {
       expect found.count(corners => model.is_in_hull(corners, point))
         == Survey(stations, point).depth
     }
+  }
+}
+
+fn expect_model_outlines(stations: [Position]) {
+  found = outlines(stations.map(station => at(station.x, station.y)))
+  expected = fractions.outlines(stations)
+  expect found.map(corners => from_least(corners)) == expected.map(corners => from_least(corners))
+}
+
+// An outline may start at any corner, so this picks one way to write it.
+fn from_least(corners: [Point]) -> List<(Int, Int)> {
+  pairs = corners.map(corner => (Int(corner.x), Int(corner.y)))
+  List.filled_by(pairs.size, start => pairs[start..] + pairs[..start]).sorted()[0]
+}
+
+type Positions = List<Position> where it.size <= 8
+
+test "off the grid, the corners and their order match exact fractions" (stations: Positions) {
+  expect_model_outlines(stations)
+}
+
+// At the smallest reach, several corners often round to one point.
+test "scattered stations match exact fractions too" (seed: u64) {
+  var rng = random.new(seed)
+  for reach in [5, 100, 10_000] {
+    expect_model_outlines(List.filled_by(3 + rng.below(10), _ => {
+      Position { x: rng.below(2 * reach + 1) - reach, y: rng.below(2 * reach + 1) - reach }
+    }))
+  }
+}
+
+test "across the whole plane, the depth changes at each edge, and the areas are right" (seed: u64) {
+  var rng = random.new(seed)
+  far = plane.max_coordinate
+  stations = List.filled_by(30, _ => at(rng.below(2 * far) - far, rng.below(2 * far) - far))
+  for region in nested(stations) {
+    // The deepest region can be a lone station, which has no edge.
+    if region.corners is [point] {
+      expect Survey(stations, point).depth == region.depth and region.area() == 0.0
+      expect Survey(stations, at(point.x + 1, point.y)).depth < region.depth
+      continue
+    }
+
+    var area = 0.0
+    for index, from in region.corners {
+      to = region.corners[(index + 1) % region.corners.size]
+      area += F64(from.x + to.x - 2 * region.corners[0].x) * F64(to.y - from.y) / 2.0
+
+      // Two units are more than the rounding of the corners and of their middle.
+      (x, y) = ((from.x + to.x) / 2, (from.y + to.y) / 2)
+      (in_x, in_y) = (2 * (from.y - to.y).sign(), 2 * (to.x - from.x).sign())
+      expect Survey(stations, at(x + in_x, y + in_y)).depth >= region.depth
+      expect Survey(stations, at(x - in_x, y - in_y)).depth < region.depth
+    }
+
+    expect (region.area() / area - 1.0).abs() < 1e-9
   }
 }
