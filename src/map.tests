@@ -1,4 +1,6 @@
 import ./model { Cell, Cells, at }
+import ./networks { Network, as_places, fault_name, position, site_name, station_name }
+import ./picture { Picture }
 import ./places { Place }
 
 fn named(name: Str, points: [Point]) -> List<Place> { points.map(point => Place { name, point }) }
@@ -38,4 +40,103 @@ test "every region, station, fault point and site is drawn" (
   expect image.count("<title>S<") == stations.size + 1
   expect image.count("<title>F, ") == points.size + 1
   expect image.count("<title>N: ") == sites.size
+}
+
+fn study_of(network: Network) -> Study {
+  Study(
+    as_places(network.stations, station_name),
+    as_places(network.fault_points, fault_name),
+    as_places(network.sites, site_name),
+    network.failures,
+  )
+}
+
+test "each station is drawn where it is" (network: Network) {
+  image = Picture.read(draw(study_of(network)))
+  for index, cell in network.stations {
+    image.expect_marker(station_name(index), position(cell), "Station")
+  }
+}
+
+test "each fault runs through its points, which show their depth and standing" (network: Network) {
+  image = Picture.read(draw(study_of(network)))
+  for found in network.findings() {
+    tip = "{found.fault}, point {found.number}: depth {found.depth}, {found.standing}"
+    image.expect_marker(tip, position(found.cell), "Fault point, {found.standing}")
+  }
+
+  lines = image.map.filter(mark => mark.tag == "polyline" and mark.stroke == shapes.fault_color)
+  expected = network.findings().group_by(found => found.fault).values()
+  expect lines.size == expected.size
+  for index, along in expected {
+    image.expect_at(lines[index].points, along.map(found => position(found.cell)))
+  }
+}
+
+test "each site shows its rank, and only the first is marked as best, on top" (network: Network) {
+  image = Picture.read(draw(study_of(network)))
+  for index, choice in network.choices() {
+    tip = "{choice.site}: rank {index + 1}, worst depth {choice.worst}"
+    image.expect_marker(
+      tip,
+      position(choice.cell),
+      if index == 0 { "Best new site" } else { "Other site" },
+    )
+    if index == 0 {
+      expect image.map.last_where(mark => mark.tip.contains(": rank "))?.tip == tip
+    }
+  }
+}
+
+test "each region has its corners and its depth's color, and lies over the shallower ones" (
+  network: Network,
+) {
+  found = study_of(network)
+  image = Picture.read(draw(found))
+  marks = image.map.filter(mark => mark.tip.starts_with("Depth "))
+  expect marks.map(mark => mark.tip)
+    == List.filled_by(found.regions.size, index => "Depth {index + 1}")
+  for index, mark in marks {
+    image.expect_at(mark.points, found.regions[index].corners)
+    color = if mark.tag == "polyline" { mark.stroke } else { mark.fill }
+    expect image.legend_for(symbol => symbol.fill == color) == ["{index + 1}"]
+  }
+
+  if found.regions.get(network.failures) is some(safe) {
+    edge = image.with_tip("Safe ground")
+    image.expect_at(edge.points, safe.corners)
+    color = if edge.tag == "circle" { edge.fill } else { edge.stroke }
+    expect image.legend_for(symbol => symbol.stroke == color) == ["Edge of safe ground"]
+  } else {
+    expect not image.map.any(mark => mark.tip == "Safe ground")
+  }
+}
+
+test "each name is beside its own marker" {
+  (northwest, northeast) = (Cell { x: -2, y: 2 }, Cell { x: 2, y: 2 })
+  (southeast, middle) = (Cell { x: 2, y: -2 }, Cell { x: 0, y: 0 })
+  network = Network {
+    stations: [northwest, northeast],
+    fault_points: [middle],
+    sites: [Cell { x: 2, y: 0 }, southeast],
+    failures: 0,
+  }
+
+  image = Picture.read(draw(study_of(network)))
+  for (name, tip) in [
+    ("S0", "S0"),
+    ("S1", "S1"),
+    ("Ridge", "Ridge, point 1: depth 0, outside"),
+    ("1. N1", "N1: rank 1, worst depth 1"),
+    ("2. N0", "N0: rank 2, worst depth 0"),
+  ] {
+    (x, y) = image.with_tip(tip).points[0]
+    nearby = image.map.filter(mark => {
+      mark.tag == "text"
+        and (mark.points[0].0 - x).abs() < 40.0
+        and (mark.points[0].1 - y).abs() < 40.0
+    })
+
+    expect nearby.map(mark => mark.words) == [name]
+  }
 }

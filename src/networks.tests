@@ -1,0 +1,63 @@
+// Small inputs for a whole run, and what the plain model says of them.
+import ./model { Cell, Cells }
+import ./places { Place }
+import ./plane { Point }
+
+type Failures = Int where 0 <= it <= 3
+type FewCells = List<Cell> where 1 <= it.size <= 5
+
+pub data Network { stations: Cells, fault_points: FewCells, sites: FewCells, failures: Failures }
+  where not stations.is_empty()
+
+// A fault point, with its number along its fault.
+pub data Finding { fault: Text, number: Int, cell: Cell, depth: Int, standing: Text }
+pub data Choice { site: Text, cell: Cell, worst: Int, at_worst: Int, deepened: Int }
+
+// A cell's position for the user. It's off center, so that x and y can't be swapped unnoticed.
+pub fn written(cell: Cell) -> (Int, Int) { (cell.x + 50, cell.y - 7) }
+
+pub fn position(cell: Cell) -> Point {
+  (x, y) = written(cell)
+  model.at(x * 1_000_000_000, y * 1_000_000_000)
+}
+
+pub fn station_name(index: Int) -> Text { "S{index}" }
+pub fn site_name(index: Int) -> Text { "N{index}" }
+
+// The rows of two faults take turns.
+pub fn fault_name(row: Int) -> Text { ["Ridge", "Basin"][row % 2] }
+
+pub fn as_places(cells: [Cell], name: fn(Int) -> Text) -> List<Place> {
+  List.filled_by(cells.size, index => Place { name: name(index), point: position(cells[index]) })
+}
+
+pub fn Network.findings(self) -> List<Finding> {
+  List.filled_by(@fault_points.size, row => {
+    cell = @fault_points[row]
+    depth = depth_among(@stations, cell)
+    standing = if depth > @failures { "safe" } else if depth > 0 { "at risk" } else { "outside" }
+    Finding { fault: fault_name(row), number: row / 2 + 1, cell, depth, standing }
+  })
+}
+
+// The sites, best first.
+pub fn Network.choices(self) -> List<Choice> {
+  total_before = @findings().sum(finding => finding.depth)
+  List
+    .filled_by(@sites.size, index => {
+      cell = @sites[index]
+      depths = @fault_points.map(point => depth_among(@stations + [cell], point)).sorted()
+      Choice {
+        site: site_name(index),
+        cell,
+        worst: depths[0],
+        at_worst: depths.count(depth => depth == depths[0]),
+        deepened: depths.sum() - total_before,
+      }
+    })
+    .sorted_by(choice => (-choice.worst, choice.at_worst, -choice.deepened))
+}
+
+fn depth_among(stations: [Cell], cell: Cell) -> Int {
+  model.depth(model.place_all(stations), model.place(cell))
+}

@@ -1,0 +1,114 @@
+// Reads a map back as a person would: positions by its numbered grid, and meanings by its legend.
+// Nothing here calls the code that draws it.
+import ./plane { Point }
+import ./units
+
+// A shape or some words. A circle's only point is its center.
+pub data Mark {
+  tag: Text,
+  points: List<(F64, F64)>,
+  fill: Text,
+  stroke: Text,
+  words: Text,
+  tip: Text,
+}
+
+// The marks in the order that they're drawn.
+pub data Picture { map: List<Mark>, legend: List<Mark> }
+
+pub fn Picture.read(image: Str) -> Picture {
+  [_, map, legend] =
+    image.split_text("<g transform=").list() else panic("there's a map and a legend")
+  Picture { map: map.lines().filter_map(read_mark), legend: legend.lines().filter_map(read_mark) }
+}
+
+fn read_mark(line: Str) -> Mark? {
+  tag = try ["polygon", "polyline", "circle", "text"].first_where(name => line.contains("<{name} "))
+  points: List<(F64, F64)> = match tag {
+    "circle" => [(number(attribute(line, "cx")), number(attribute(line, "cy")))]
+    "text" => [(number(attribute(line, "x")), number(attribute(line, "y")))]
+    else => attribute(line, "points").words().map(pair => {
+      (x, y) = pair.cut(',')
+      (number(x), number(y else ""))
+    })
+  }
+
+  Mark {
+    tag,
+    points,
+    fill: attribute(line, "fill"),
+    stroke: attribute(line, "stroke"),
+    words: if tag == "text" { line.trim_suffix("</text>").cut_last('>').1 else "" } else { "" },
+    tip: between(line, "<title>", "</title>"),
+  }
+}
+
+fn attribute(line: Str, name: Str) -> Text { between(line, " {name}='", "'") }
+
+fn between(line: Str, start: Str, end: Str) -> Text {
+  (line.cut_text(start).1 else "").cut_text(end).0
+}
+
+fn number(text: Str) -> F64 { text.to_float() else panic("a position is a number") }
+
+pub fn Picture.with_tip(self, tip: Str) -> Mark {
+  found = @map.filter(mark => mark.tip == tip)
+  expect found.map(mark => mark.tip) == [tip]
+  found[0]
+}
+
+// What the legend says beside the symbols that match.
+pub fn Picture.legend_for(self, matches: fn(Mark) -> Bool) -> List<Text> {
+  var found = List<Text>()
+  for index in 1..@legend.size {
+    if matches(@legend[index - 1]) { found.push(@legend[index].words) }
+  }
+
+  found
+}
+
+// Expects one marker with this tip, which is centered on the point and has this meaning.
+pub fn Picture.expect_marker(self, tip: Str, point: Point, meaning: Str) {
+  marker = @with_tip(tip)
+  count = F64(marker.points.size)
+  @expect_at(
+    [(marker.points.sum(at => at.0) / count, marker.points.sum(at => at.1) / count)],
+    [point],
+  )
+  expect @legend_for(symbol => {
+    symbol.points.size == marker.points.size
+      and symbol.fill == marker.fill
+      and symbol.stroke == marker.stroke
+  }) == [meaning]
+}
+
+// Pixels are written to two places, so these agree with the grid to well within a tenth of one.
+pub fn Picture.expect_at(self, pixels: [(F64, F64)], points: [Point]) {
+  (columns, rows) = @grid()
+  expect pixels.size == points.size
+  for index, point in points {
+    expect (pixels[index].0 - along_grid(columns, point.x)).abs() < 0.1
+    expect (pixels[index].1 - along_grid(rows, point.y)).abs() < 0.1
+  }
+}
+
+data GridLine { value: Int, pixel: F64 }
+
+// The map begins with its grid lines, each followed by its number.
+fn Picture.grid(self) -> (List<GridLine>, List<GridLine>) {
+  var columns = List<GridLine>(), rows = List<GridLine>()
+  for pair in @map.chunks(2) {
+    [from, to] = pair[0].points else break
+    value = units.read(pair[1].words) else panic("a grid line has a number")
+    if from.0 == to.0 { columns.push(GridLine { value, pixel: from.0 }) }
+    if from.1 == to.1 { rows.push(GridLine { value, pixel: from.1 }) }
+  }
+
+  (columns, rows)
+}
+
+fn along_grid(lines: [GridLine], value: Int) -> F64 {
+  (first, last) = (lines[0], lines[lines.size - 1])
+  first.pixel
+    + (last.pixel - first.pixel) * F64(value - first.value) / F64(last.value - first.value)
+}
