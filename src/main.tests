@@ -2,6 +2,9 @@
 import server/scenarios {
   CommandResult, check_all_or_nothing, read_file, run_command, start_command, write_file,
 }
+import ./model { Cell }
+import ./networks { Finding, Network, fault_name, site_name, station_name, written }
+import ./units
 
 const stations_csv = "name,x,y\nSW,0,0\nSE,4,0\nNE,4,4\nNW,0,4\n"
 const faults_csv = "name,x,y\nMain,2,2\nMain,3.5,2\nCoast,5,2\n"
@@ -150,5 +153,89 @@ test "a reader that goes away ends the tool with 141" with scenarios {
     process = start_command("stations")
     process.close_output()
     expect process.wait_for_exit(1m) == 141
+  })
+}
+
+fn write_places(file: Str, cells: [Cell], name: fn(Int) -> Text) {
+  var text = "name,x,y\n"
+  for index, cell in cells {
+    text.add("{name(index)},{written(cell).0},{written(cell).1}\n")
+  }
+
+  write_file("{file}", text)
+}
+
+// The report's sections, each as its lines, with one space between words.
+fn sections(report_text: Str) -> List<List<Text>> {
+  report_text.split_text("\n\n")
+    .map(section => section.lines().map(line => line.words().list().join(" ")))
+}
+
+fn expected_fault(network: Network, along: [Finding]) -> List<Text> {
+  worst = along.sorted_by(found => found.depth)[0]
+  var lines: List<Text> = [
+    "Fault {worst.fault}: depth {worst.depth}, {worst.standing}",
+    "Point x y Depth Standing Exposed by losing",
+  ]
+  for found in along {
+    (x, y) = written(found.cell)
+    var row = "{found.number} {x} {y} {found.depth} {found.standing}"
+    if found.depth == 0 {
+      row.add(" (already exposed)")
+    } else if found.depth == worst.depth or found.standing != "safe" {
+      outages = model.smallest_outages(model.place_all(network.stations), model.place(found.cell))
+      row.add(
+        " "
+          + outages.map(outage => outage.map(index => station_name(index)).join(", ")).join("\nor ")
+      )
+    }
+
+    for line in row.lines() { lines.push(line) }
+  }
+
+  lines
+}
+
+fn expected_ranking(network: Network) -> List<Text> {
+  depths = network.findings().map(found => found.depth).sorted()
+  points = depths.count(depth => depth == depths[0]).with_noun("fault point", "fault points")
+  var lines: List<Text> = [
+    "New sites (today the worst depth is {depths[0]}, at {points})",
+    "Rank Site x y Worst depth Points at worst Points deepened",
+  ]
+  for index, choice in network.choices() {
+    (x, y) = written(choice.cell)
+    lines.push(
+      "{index + 1} {choice.site} {x} {y} {choice.worst} {choice.at_worst} {choice.deepened}"
+    )
+  }
+
+  lines
+}
+
+fn expected_safe_corners(found: Study) -> List<Text> {
+  safe = found.regions.get(found.failures) else return []
+  header: List<Text> = ["x y"]
+  header + safe.corners.map(corner => "{units.write(corner.x)} {units.write(corner.y)}")
+}
+
+test "from the files to the report and the map, a run matches a plain model" (network: Network)
+    with scenarios {
+  with_tool(() => {
+    write_places("stations", network.stations, station_name)
+    write_places("faults", network.fault_points, fault_name)
+    write_places("sites", network.sites, site_name)
+    output =
+      run_command("stations --faults faults --sites sites -k {network.failures} --map out.svg")
+    expect output is CommandResult { exit_code: 0, stderr: "", .. }
+
+    printed = sections(output.stdout)
+    expect printed[2][1..] == expected_safe_corners(network.study())
+    expect printed[3..]
+      == network.findings()
+          .group_by(found => found.fault)
+          .map((_, along) => expected_fault(network, along))
+        + [expected_ranking(network)]
+    expect read_file("out.svg") == map.draw(network.study())
   })
 }

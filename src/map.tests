@@ -1,5 +1,5 @@
 import ./model { Cell, Cells, at }
-import ./networks { Network, as_places, fault_name, position, site_name, station_name }
+import ./networks { Network, position, station_name }
 import ./picture { Picture }
 import ./places { Place }
 
@@ -42,24 +42,15 @@ test "every region, station, fault point and site is drawn" (
   expect image.count("<title>N: ") == sites.size
 }
 
-fn study_of(network: Network) -> Study {
-  Study(
-    as_places(network.stations, station_name),
-    as_places(network.fault_points, fault_name),
-    as_places(network.sites, site_name),
-    network.failures,
-  )
-}
-
 test "each station is drawn where it is" (network: Network) {
-  image = Picture.read(draw(study_of(network)))
+  image = Picture.read(draw(network.study()))
   for index, cell in network.stations {
     image.expect_marker(station_name(index), position(cell), "Station")
   }
 }
 
 test "each fault runs through its points, which show their depth and standing" (network: Network) {
-  image = Picture.read(draw(study_of(network)))
+  image = Picture.read(draw(network.study()))
   for found in network.findings() {
     tip = "{found.fault}, point {found.number}: depth {found.depth}, {found.standing}"
     image.expect_marker(tip, position(found.cell), "Fault point, {found.standing}")
@@ -74,7 +65,7 @@ test "each fault runs through its points, which show their depth and standing" (
 }
 
 test "each site shows its rank, and only the first is marked as best, on top" (network: Network) {
-  image = Picture.read(draw(study_of(network)))
+  image = Picture.read(draw(network.study()))
   for index, choice in network.choices() {
     tip = "{choice.site}: rank {index + 1}, worst depth {choice.worst}"
     image.expect_marker(
@@ -91,7 +82,7 @@ test "each site shows its rank, and only the first is marked as best, on top" (n
 test "each region has its corners and its depth's color, and lies over the shallower ones" (
   network: Network,
 ) {
-  found = study_of(network)
+  found = network.study()
   image = Picture.read(draw(found))
   marks = image.map.filter(mark => mark.tip.starts_with("Depth "))
   expect marks.map(mark => mark.tip)
@@ -122,7 +113,7 @@ test "each name is beside its own marker" {
     failures: 0,
   }
 
-  image = Picture.read(draw(study_of(network)))
+  image = Picture.read(draw(network.study()))
   for (name, tip) in [
     ("S0", "S0"),
     ("S1", "S1"),

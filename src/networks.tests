@@ -2,6 +2,7 @@
 import ./model { Cell, Cells }
 import ./places { Place }
 import ./plane { Point }
+import ./study { Study }
 
 type Failures = Int where 0 <= it <= 3
 type FewCells = List<Cell> where 1 <= it.size <= 5
@@ -27,7 +28,17 @@ pub fn site_name(index: Int) -> Text { "N{index}" }
 // The rows of two faults take turns.
 pub fn fault_name(row: Int) -> Text { ["Ridge", "Basin"][row % 2] }
 
-pub fn as_places(cells: [Cell], name: fn(Int) -> Text) -> List<Place> {
+// What the program makes of these inputs.
+pub fn Network.study(self) -> Study {
+  Study(
+    as_places(@stations, station_name),
+    as_places(@fault_points, fault_name),
+    as_places(@sites, site_name),
+    @failures,
+  )
+}
+
+fn as_places(cells: [Cell], name: fn(Int) -> Text) -> List<Place> {
   List.filled_by(cells.size, index => Place { name: name(index), point: position(cells[index]) })
 }
 
