@@ -35,3 +35,31 @@ test "a damaged file is refused, or loses no row" (position: u8, byte: u8) {
   places = parse(text, :unique) catch _ { return }
   expect places.size == 2
 }
+
+test "every row is read, in order and exactly, even one that repeats" (
+  first: Point,
+  others: List<Point>,
+) {
+  given = [first, first] + others
+  rows = given.map(point => "{units.write(point.y)},F,{units.write(point.x)}")
+  text = "y,name,x\n" + rows.join(each("\n", "\r\n", "\n\n")) + each("", "\n")
+  expect parse(text, :shared) == given.map(point => Place { name: "F", point })
+}
+
+test "one bad row refuses the whole file, wherever it is" {
+  var rows: List<Text> = ["name,x,y", "A,1,2", "B,3,4"]
+  bad = each(
+    ",,",
+    ",1,2",
+    "C",
+    "C,1",
+    "C,1,2,3",
+    "C,north,2",
+    "C,1,1e-10",
+    "C,1,2e9",
+    "\"C,1,2",
+    "C,1,2\rD,3,4",
+  )
+  rows.insert(each(1..4), bad)
+  expect parse(rows.join("\n"), each(Names.all)) fails _
+}

@@ -29,6 +29,12 @@ test "a coordinate reads back as it was written" (coordinate: Coordinate) {
   expect read(write(coordinate)) == coordinate
 }
 
+test "a tenth decimal place is refused, unless it's 0" (coordinate: Coordinate) {
+  digit = each(0..10)
+  found = read("{Written.units(coordinate).text()}{digit}")
+  expect found == if digit == 0 { some(coordinate) } else { none }
+}
+
 test "an area keeps four digits, whatever the unit" {
   expect [0.0, 1.23456e13, 1.6e19, 1.23456e20, 1.2345678e25].map(area => write_area(area))
     == ["0", "0.00001235", "16.00", "123.5", "12,345,678"]
