@@ -42,7 +42,6 @@ pub fn Convex.box(southwest: Point, northeast: Point) -> Convex {
 pub fn Convex.is_empty(self) -> Bool {
   claim result == every spot: Spot { not @has(spot) }
 
-  prove @edges.is_empty() or @has(corner_at(@edges, 0))
   @edges.is_empty()
 }
 
@@ -50,14 +49,7 @@ pub fn Convex.intersect(edit self, other: Convex) {
   claim every spot: Spot { @has(spot) == ((old self).has(spot) and other.has(spot)) }
 
   if other.is_empty() { @edges.clear() }
-  for done, edge in other.edges {
-    invariant every spot: Spot {
-      @has(spot)
-        == ((old self).has(spot) and not other.is_empty() and is_inside(other.edges[..done], spot))
-    }
-
-    @cut(edge)
-  }
+  for edge in other.edges { @cut(edge) }
 }
 
 // Removes all that's outside `kept`.
@@ -132,14 +124,6 @@ fn Convex.edge(self, index: Int) -> HalfPlane {
 // Counts the edges whose angle is less than that of `line`.
 fn Convex.count_before(self, line: HalfPlane) -> Int {
   claim belongs_at(@edges, line, result)
-
-  prove every i in 0..@edges.size {
-    every j in 0..i {
-      if @edges[i].along.is_before(line.along) { @edges[j].along.is_before(line.along) }
-    }
-  } by {
-    plane.angles_chain(@edges[j].along, @edges[i].along, line.along)
-  }
 
   @edges.partition_point(edge => edge.along.is_before(line.along))
 }

@@ -29,8 +29,8 @@ pub proof fn standing_is_true(stations: [Point], point: Point, depth: Size, fail
   claim (standing(depth, failures) is :safe) == terms.survives(stations, point, failures)
   claim (standing(depth, failures) is :outside) == terms.is_exposed(stations, [], point)
 
-  survey.depth_counts_failures(stations, point, failures)
-  survey.depth_counts_failures(stations, point, 0)
+  survey.depth_counts_failures(stations, point, failures)  // This settles "safe".
+  survey.depth_counts_failures(stations, point, 0)         // This settles "outside".
 }
 
 // Whether there's one fault for each name, which has just the rows of that name, in their order.

@@ -46,6 +46,4 @@ pub proof fn square_side_is_empty(side: Side, points: [Point], spot: Spot) {
       flat_hull_is_behind(side, square, spot, top, next, previous, point)
     }
   }
-
-  prove are_off(square, points, spot)
 }

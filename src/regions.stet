@@ -41,12 +41,7 @@ pub fn nested(stations: [Point]) -> List<Region> {
       shape.has(spot) == is_as_deep(stations, spot, max(left_out, 1))
     }
 
-    invariant every index, region in regions {
-      region.depth == index + 1 and terms.are_region_corners(stations, region.corners, region.depth)
-    }
-
     shape.intersect(bound)
-    prove every spot: Spot { shape.has(spot) == is_as_deep(stations, spot, left_out + 1) }
     if shape.is_empty() { break }
     corners = shape.corners()
     proof shape_is_region(stations, shape, corners, left_out + 1)
@@ -122,8 +117,6 @@ fn chords_by_stations_left_out(stations: [Point]) -> List<List<Chord>> {
 
   var chords = List.filled(stations.size, List<Chord>())
   for to, end in stations {
-    invariant are_filed(stations, chords, to, 0)
-
     fan = Fan(stations, end)
     for from, start in stations {
       invariant are_filed(stations, chords, to, from)

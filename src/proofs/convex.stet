@@ -77,7 +77,6 @@ proof fn nothing_is_lost(edges: [HalfPlane], kept: HalfPlane, farthest: Int) {
   } by {
     if not kept.along.is_zero() {
       corner_is_inside(edges, farthest)
-      angles_go_round(edge_at(edges, farthest - 1), kept, edge_at(edges, farthest))
       half_planes.tip_decides(edge_at(edges, farthest - 1), kept, edge_at(edges, farthest), spot)
     }
   }
@@ -98,8 +97,6 @@ proof fn keeps_rising(edges: [HalfPlane], side: Side, from: Int, to: Int) {
   claim if rise(side, edge_at(edges, from)) >= 0 { rise(side, edge_at(edges, to)) > 0 }
   decreases to - from
 
-  prove not is_peak(edges, side, to)
-
   if from < to - 1 { keeps_rising(edges, side, from, to - 1) }
 }
 
@@ -110,7 +107,6 @@ proof fn never_turns_back(edges: [HalfPlane], side: Side, index: Int) {
     and rise(side, edges[index]).sign() == rise(side, edge_at(edges, -1)).sign()
   claim turn(edge_at(edges, -1), edges[index]) > 0
 
-  keeps_rising(edges, side, -1, index)
   if index < edges.size - 1 { keeps_rising(edges, side, index, edges.size - 1) }
   corner_is_inside(edges, index)
   if index > 0 {
@@ -237,6 +233,8 @@ proof fn dropped_edge_is_implied(
   claim height(edge_at(edges, index), spot) >= 0
 
   new_corners_are_left(edges, kept, run)
+
+  // By its angle, the edge is in the wedge at one of the two new corners.
   if index < run.farthest {
     angles_go_round(edge_at(edges, run.first - 1), edge_at(edges, index), kept)
     half_planes.tip_decides(edge_at(edges, run.first - 1), edge_at(edges, index), kept, spot)
@@ -271,38 +269,13 @@ spec fn old_index(count: Int, run: Run, index: Int) -> Int {
   }
 }
 
-proof fn spliced_edge(edges: [HalfPlane], kept: HalfPlane, run: Run, index: Int) {
-  require is_run(edges.size, run.first, run.last), 0 <= index <= edges.size - (run.last - run.first)
-  claim spliced(edges, run.first, run.last, kept)[index]
-    == if old_index(edges.size, run, index) < run.last {
-      kept
-    } else {
-      edge_at(edges, old_index(edges.size, run, index))
-    }
-}
-
 proof fn spliced_corner_is_left(edges: [HalfPlane], kept: HalfPlane, run: Run, index: Int) {
   require loses_just(edges, kept, run), 0 <= index <= edges.size - (run.last - run.first)
   claim is_left(edges, kept, corner_at(spliced(edges, run.first, run.last, kept), index))
 
-  spliced_edge(edges, kept, run, index)
-  spliced_edge(
-    edges,
-    kept,
-    run,
-    if index > 0 { index - 1 } else { edges.size - (run.last - run.first) },
-  )
-  corner = corner_at(spliced(edges, run.first, run.last, kept), index)
   was = old_index(edges.size, run, index)
   new_corners_are_left(edges, kept, run)
-  if was < run.last {
-    prove corner == crossing(edge_at(edges, run.first - 1), kept)
-  } else if was == run.last {
-    prove corner == crossing(kept, edge_at(edges, run.last))
-  } else {
-    prove corner == corner_at(edges, was)
-    other_corner_is_left(edges, kept, run, was)
-  }
+  if was > run.last { other_corner_is_left(edges, kept, run, was) }
 }
 
 proof fn splice_holds_what_is_left(edges: [HalfPlane], kept: HalfPlane, run: Run, spot: Spot) {
@@ -311,11 +284,6 @@ proof fn splice_holds_what_is_left(edges: [HalfPlane], kept: HalfPlane, run: Run
 
   count = edges.size
   if not is_inside(spliced(edges, run.first, run.last, kept), spot) { return }
-  prove height(kept, spot) >= 0
-  prove every index in max(run.last - count, 0)..run.first { height(edges[index], spot) >= 0 }
-  prove every index in run.last..count + min(run.first, 0) { height(edges[index], spot) >= 0 }
-  prove height(edge_at(edges, run.first - 1), spot) >= 0
-    and height(edge_at(edges, run.last), spot) >= 0
   prove every index in 0..count { height(edges[index], spot) >= 0 } by {
     onward = if index < run.first {
       index + count
@@ -344,6 +312,5 @@ proof fn run_is_cut_off(edges: [HalfPlane], kept: HalfPlane, run: Run) {
 
   prove every index in 0..left.size { is_inside(left, corner_at(left, index)) } by {
     spliced_corner_is_left(edges, kept, run, index)
-    splice_holds_what_is_left(edges, kept, run, corner_at(left, index))
   }
 }

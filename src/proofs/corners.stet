@@ -34,9 +34,7 @@ proof fn repeats_run_on(edges: [HalfPlane], side: Side, spot: Spot, from: Int, t
 
   if from == to { return }
   repeats_run_on(edges, side, spot, from, to - 1)
-  prove is_repeated(edges, to - 1)
   corner_is_inside(edges, to - 1)
-  corner_is_inside(edges, to)
   half_planes.lines_cross_once(
     edge_at(edges, to - 1),
     edge_at(edges, to),
@@ -64,6 +62,7 @@ proof fn exact_corner_is_on_every_side(shape: Convex, side: Side, spot: Spot) {
     repeats_run_on(edges, side, spot, index, edges.size)
   }
 
+  // Then every corner is on that side, so all are repeated, and the shape is just corner 0.
   prove every index in 0..edges.size { terms.is_on(side, spot, corner_at(edges, index)) } by {
     repeats_run_on(edges, side, spot, 0, index)
   }

@@ -1,11 +1,6 @@
 // All that's needed about three lines comes from one identity, and the signs of its terms.
 part of half_planes
 
-proof fn heights_add_up(a: HalfPlane, b: HalfPlane, c: HalfPlane, spot: Spot) {
-  claim turn(a, b) * height(c, spot) + turn(b, c) * height(a, spot) + turn(c, a) * height(b, spot)
-    == spot.scale * height(c, crossing(a, b))
-}
-
 proof fn signs_add_up(a: HalfPlane, b: HalfPlane, c: HalfPlane, spot: Spot) {
   require spot.scale > 0
   claim turn(b, a) == -turn(a, b) and turn(c, b) == -turn(b, c) and turn(a, c) == -turn(c, a)
@@ -13,8 +8,6 @@ proof fn signs_add_up(a: HalfPlane, b: HalfPlane, c: HalfPlane, spot: Spot) {
       + times(turn(b, c), height(a, spot))
       + times(turn(c, a), height(b, spot))
     == times(spot.scale, height(c, crossing(a, b)))
-
-  heights_add_up(a, b, c, spot)
 }
 
 // A product, of which a proof needs only the sign.
@@ -34,10 +27,7 @@ pub proof fn tip_decides(a: HalfPlane, middle: HalfPlane, b: HalfPlane, spot: Sp
   require spot.scale > 0, height(a, spot) >= 0, height(b, spot) >= 0
   claim height(middle, spot) >= 0
 
-  prove turn(a, middle) >= 0 and turn(middle, b) >= 0 by {
-    plane.left_turn_splits(a.along, middle.along, b.along)
-  }
-
+  plane.left_turn_splits(a.along, middle.along, b.along)  // Neither part is a right turn.
   signs_add_up(a, b, middle, spot)
 }
 
@@ -94,10 +84,10 @@ pub proof fn far_corner_is_kept(
   claim height(kept, crossing(a, b)) >= 0
 
   if turn(a, kept) > 0 {
-    prove turn(a, before) > 0 by { plane.left_turn_splits(a.along, before.along, kept.along) }
+    prove turn(a, before) > 0
     signs_add_up(before, kept, a, crossing(a, b))
   } else if turn(kept, b) > 0 {
-    prove turn(after, b) > 0 by { plane.left_turn_splits(kept.along, after.along, b.along) }
+    prove turn(after, b) > 0
     signs_add_up(kept, after, b, crossing(a, b))
   } else {
     signs_add_up(a, b, kept, crossing(before, kept))
@@ -148,8 +138,6 @@ pub proof fn further_in_is_inside(half_plane: HalfPlane, spot: Spot, other: Spot
 pub proof fn lines_cross_once(a: HalfPlane, b: HalfPlane, side: Side, spot: Spot) {
   require height(a, spot) == 0, height(b, spot) == 0
   claim terms.is_on(side, spot, crossing(a, b))
-
-  climb_to_tip(a, b, side, spot)
 }
 
 proof fn climb_to_tip(a: HalfPlane, b: HalfPlane, side: Side, spot: Spot) {
@@ -164,7 +152,6 @@ pub proof fn hull_is_inside(half_plane: HalfPlane, corners: [Spot], spot: Spot) 
   claim height(half_plane, spot) >= 0
 
   outward = Side { x: half_plane.along.y, y: -half_plane.along.x }
-  prove any corner in corners { terms.is_on(outward, spot, corner) }
   if corners.first_where(corner => terms.is_on(outward, spot, corner)) is some(outer) {
     further_in_is_inside(half_plane, outer, spot)
   }

@@ -95,10 +95,7 @@ proof fn turns_below(side: Side, a: Offset, b: Offset, c: Offset) {
   claim a.cross(c) >= 0 and (a.cross(c) == 0) == (a.cross(b) == 0 and b.cross(c) == 0)
 
   off_side_order(side, c, b, a)
-  if a.cross(c) == 0 {
-    off_side_order(side, a, c, b)
-    off_side_order(side, b, a, c)
-  }
+  if a.cross(c) == 0 { off_side_order(side, a, c, b) }
 }
 
 // The hull's corners on either side of its top one, going counterclockwise.
@@ -165,7 +162,6 @@ proof fn later_point_is_kept(side: Side, top: Point, end: Point, point: Point) {
 
   (back, on) = (end.to(top), end.to(point))
   if point != end and back.cross(on) == 0 {
-    prove on.dot(on) > 0
     prove times(back.dot(on), lean(side, on)) - times(back.cross(on), side.y * on.x - side.x * on.y)
       == times(on.dot(on), lean(side, back))
   }
@@ -198,14 +194,11 @@ proof fn flat_hull_is_behind(
   (a, b, c) = (top.to(next), top.to(point), top.to(previous))
   turns_below(untied(side), a, b, c)
   wedge_adds_up(side, spot, top, next, previous)
-  prove lean(side, a) <= 0 and lean(side, c) <= 0
-  prove a.cross(c) == 0
+  prove a.cross(c) == 0  // The two edges lie along one line.
   wedge_adds_up(untied(side), spot, top, next, previous)
-  prove height(left_of(top, next), spot) == 0
+  prove height(left_of(top, next), spot) == 0  // The spot is on that line.
   in_line_leans_alike(side, other, a, spot.x - top.x * spot.scale, spot.y - top.y * spot.scale)
-  prove lean(other, a) <= 0
   in_line_leans_alike(untied(side), other, a, b.x, b.y)
-  prove lean(other, b) <= 0
   prove times(lean(other, b), spot.scale) <= 0
 }
 

@@ -69,9 +69,6 @@ proof fn pair_surrounds(stations: [Point], failed: [Size], point: Point, i: Int,
   if a.is_zero() {
     terms.triangle_surrounds(stations, failed, point, Share { index: i, weight: 1 }, unused, unused)
   } else {
-    prove a.dot(a) > 0
-    prove a.dot(a) * b.x - a.dot(b) * a.x == -a.y * a.cross(b)
-    prove a.dot(a) * b.y - a.dot(b) * a.y == a.x * a.cross(b)
     terms.triangle_surrounds(
       stations,
       failed,
@@ -129,7 +126,6 @@ proof fn exposure_takes_half_turn(stations: [Point], failed: [Size], point: Poin
   claim not lost_start(stations, failed, point).is_zero()
 
   if last_working(stations, failed, point, stations.size) is some(last) {
-    last_half_turn_is_lost(stations, failed, point, stations.size, last, last)
     prove every index, station in stations {
       if not terms.is_lost(failed, index) {
         not point.to(stations[last]).half_turn_has(point.to(station))
@@ -226,7 +222,6 @@ proof fn no_outage_is_missed(survey: Survey, outages: [Outage], failed: [Size]) 
   start = lost_start(stations, failed, point)
   exposure_takes_half_turn(stations, failed, point)
   outage_holds_half_turn(stations, failed, point, start)
-  prove is_covered(stations, point, survey.depth, survey.weak_starts, start)
   if survey.weak_starts.find_where(weak => weak.has_angle_of(start)) is some(found) {
     weak = survey.weak_starts[found]
     prove every station in stations {
@@ -245,13 +240,6 @@ proof fn same_outage(stations: [Point], inner: [Size], outer: [Size]) {
   require outer.size <= inner.size, every index in inner { terms.is_lost(outer, index) }
   claim inner == outer
 
-  outage_rises(stations, inner)
-  outage_rises(stations, outer)
   pigeonhole(inner, index => index, outer)
   same_members_sorted(inner, outer, (a, b) => a < b)
-}
-
-proof fn outage_rises(stations: [Point], failed: [Size]) {
-  require terms.names_stations_once(stations, failed)
-  claim failed.strictly_sorted((a, b) => a < b)
 }

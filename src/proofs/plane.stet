@@ -37,16 +37,9 @@ pub proof fn left_turn_splits(a: Offset, b: Offset, c: Offset) {
   claim a.cross(b) >= 0 and b.cross(c) >= 0
   claim a.cross(b) > 0 or a.has_angle_of(b)
   claim b.cross(c) > 0 or b.has_angle_of(c)
-
-  turns_add_up(a, b, c, 0, 1)
 }
 
 pub proof fn angles_chain(a: Offset, b: Offset, c: Offset) {
   require not a.is_zero(), a.is_before(b), b.is_before(c)
   claim a.is_before(c)
-
-  if not b.is_zero() and not c.is_zero() {
-    angle_order(a, c, b)
-    angle_order(b, c, a)
-  }
 }

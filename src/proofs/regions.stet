@@ -164,9 +164,6 @@ proof fn rank_counts_values(sorted: [Coordinate], limit: Int, scale: Int, rank: 
   claim (sorted[sorted.size - 1 - rank] * scale >= limit)
       == (sorted.count(value => value * scale >= limit) > rank) by {
     first_ones_count(sorted, value => value * scale < limit, sorted.size - 1 - rank)
-    prove sorted.count(value => value * scale >= limit)
-        + sorted.count(value => value * scale < limit)
-      == sorted.size
   }
 }
 
@@ -177,9 +174,6 @@ proof fn first_ones_count(values: [Coordinate], is_low: fn(Coordinate) -> Bool, 
   }
 
   claim is_low(values[rank]) == (values.count(is_low) > rank)
-
-  split = if is_low(values[rank]) { rank + 1 } else { rank }
-  prove values.count(is_low) == values[..split].count(is_low) + values[split..].count(is_low)
 }
 
 // Beyond a chord, the side that faces away from it only has stations that the chord leaves out.
@@ -197,13 +191,7 @@ proof fn chord_keeps_deeper_ground(
   outward = Side { x: end.y - start.y, y: start.x - end.x }
   prove every station in stations {
     if is_on(outward, spot, spot_at(station)) { hull.is_left_out(start, end, station) }
-  } by {
-    if height(left_of(start, end), spot_at(station)) >= 0 {
-      half_planes.further_in_is_inside(left_of(start, end), spot_at(station), spot)
-    }
   }
-
-  prove count_at(outward, stations, spot) <= count_left_out(stations, start, end)
 }
 
 // If a side had too few stations, an edge or the box of all the others would rule the spot out.
@@ -214,7 +202,6 @@ proof fn side_is_deeper(stations: [Point], chords: [Chord], spot: Spot, depth: I
 
   if count_at(side, stations, spot) > depth { return }
   others = stations.filter(station => not is_on(side, spot, spot_at(station)))
-  prove every station in stations { is_on(side, spot, spot_at(station)) or others.has(station) }
   prove every start in others {
     every end in others {
       if hull.is_edge(others, start, end) { height(left_of(start, end), spot) >= 0 }
@@ -240,6 +227,7 @@ proof fn side_is_deeper(stations: [Point], chords: [Chord], spot: Spot, depth: I
       if is_on(square, spot, spot_at(station)) { is_on(side, spot, spot_at(station)) }
     }
 
+    // That's too few for a spot that's in the box.
     prove count_at(square, stations, spot) <= count_at(side, stations, spot)
   }
 }
@@ -263,9 +251,7 @@ proof fn chords_and_box_decide(stations: [Point], chords: [Chord], spot: Spot, d
 }
 
 proof fn none_is_deeper_than_all(stations: [Point]) {
-  claim every spot: Spot { not is_as_deep(stations, spot, stations.size + 1) } by {
-    prove count_at(Side { x: 1, y: 0 }, stations, spot) <= stations.size
-  }
+  claim every spot: Spot { not is_as_deep(stations, spot, stations.size + 1) }
 }
 
 proof fn shape_is_region(stations: [Point], shape: Convex, corners: [Point], depth: Int) {
@@ -277,6 +263,4 @@ proof fn shape_is_region(stations: [Point], shape: Convex, corners: [Point], dep
   prove every spot: Spot { terms.is_in_hull(outline.corners, spot) == shape.has(spot) } by {
     convex.corners_span_shape(shape, spot)
   }
-
-  prove terms.encloses_depth(stations, outline, depth)
 }

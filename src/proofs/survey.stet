@@ -162,8 +162,4 @@ proof fn new_angle_comes_last(starts: [Offset], spoke: Offset) {
   require every start in starts { not start.is_zero() and not spoke.is_before(start) }
   require if starts.last() is some(last) { not last.has_angle_of(spoke) }
   claim (starts + [spoke]).strictly_sorted((a, b) => a.is_before(b))
-
-  prove every start in starts { start.is_before(spoke) } by {
-    plane.angle_order(start, spoke, starts[starts.size - 1])
-  }
 }

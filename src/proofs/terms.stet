@@ -163,23 +163,10 @@ pub proof fn spot_has_depth_of_point(stations: [Point], point: Point, least: Int
   depth_exists(stations, point)
   prove every side: Side {
     count_at(side, stations, spot_at(point)) == count_on(side, stations, point)
-  } by {
-    prove every station in stations {
-      is_on(side, spot_at(point), spot_at(station)) == (height(side, point, station) >= 0)
-    }
   }
 }
 
 pub proof fn region_has_ground(stations: [Point], corners: [Point], least: Int) {
   require are_region_corners(stations, corners, least)
   claim any spot: Spot { is_as_deep(stations, spot, least) }
-
-  prove every outline: Outline {
-    if encloses_depth(stations, outline, least) and are_nearest(corners, outline.corners) {
-      is_as_deep(stations, outline.corners[0], least)
-    }
-  } by {
-    prove is_nearest(corners[0], outline.corners[0])
-    prove is_in_hull(outline.corners, outline.corners[0])
-  }
 }
