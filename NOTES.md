@@ -9,7 +9,7 @@
 ## Rules that must always hold
 1. A point's depth is exactly the fewest stations on one side of any line through it, even when stations line up or share a position.
 2. Each listed outage really leaves its point outside the hull of the remaining stations.
-3. No smaller outage than the listed ones exposes that point, and none of the same size is left out.
+3. No smaller outage than the listed ones exposes that point, and none of the same size is left out or listed twice.
 4. The region of depth k holds all the ground that stays surrounded after any k - 1 stations fail, and no other ground.
 5. Every new site is ranked once, and never below a site that leaves the worst fault point shallower.
 6. A coordinate is never rounded, and a row is never skipped: input that can't be taken exactly is refused.
@@ -17,7 +17,7 @@
 ## Other rules
 - A region includes its edge and the deeper regions inside it. One that has shrunk to a segment or a point is still reported and drawn.
 - Regions are worked out exactly, but their corners are printed to the nearest 9 decimal places, so a printed corner can be just outside. Areas come from those corners, and have at least four significant digits.
-- A fault's depth is that of its shallowest point. Its rows needn't be next to each other, and its points are numbered from 1.
+- A fault's depth is that of its shallowest point. Its rows needn't be next to each other, and its points are numbered from 1. Faults are reported in the order of their first rows.
 - Each site is judged alone, as the only new station.
 - Two stations, or two sites, may share a position but not a name. Case counts in a name, and spaces around it don't. A name can't be blank or hold a control character.
 - In an outage, a name that has a comma or a quote is quoted as in CSV.

@@ -39,16 +39,22 @@ On four cores, 2,000 stations with 10,000 fault points and 10,000 sites take abo
 
 ## What's proved
 
-For every network, in the terms that src/terms.stet defines:
-- A point's depth is exact, even when stations line up or share a position.
-- Each outage that's found has as many stations as the depth, and leaves its point outside the hull of the rest. At least one is found.
-- Every site is ranked once, its worst depth is what the shallowest fault point would really have, and no site comes above one with a greater worst depth.
+For every network, even when stations line up or share a position, in the terms that src/terms.stet defines:
+- **Depth** is exact. A point stays surrounded whenever fewer stations than its depth fail, and some outage of just that size exposes it.
+- **Outages.** Each one that's listed has as many stations as the depth, and leaves its point outside the hull of the rest. No smaller one does, none of that size is left out, and none is listed twice.
+- **Regions.** There's one for each depth that any ground has. Its corners, before they're rounded, enclose all the ground of that depth or more, and no other ground. Each is then rounded to the nearest 9 decimal places.
+- **The safe ground,** before that rounding, has every point that stays surrounded after the given number of failures, and no other. There's none only when no ground is deep enough.
+- **Faults.** Each row appears once, in order, in the one fault of its name, with its true depth. A fault's depth is that of its shallowest point. The points that are shallowest or aren't safe have their own outages listed, and the rest have none.
+- **Standing.** A point's depth counts as safe just when no outage of the given size exposes it, and as outside just when it's exposed already.
+- **Sites.** Every site is ranked once, its worst depth is what the shallowest fault point would really have, and no site comes above one with a greater worst depth.
 
-These are about the answers that the program gives. That it always gives one, and doesn't crash, is only tested.
+The proofs start at the places that were read from the files. They stop at the `Study` in src/study.stet, which the report and the map are written from. They're about the answers that the program gives: that it always gives one, and doesn't crash, is only tested. They rely on Stet's own libraries, such as those for sorting, big numbers and parallel work.
 
 ## What's only tested
 
-- That no smaller outage exposes a point, and that none of the same size is missed. The tests try every set of stations in small, crowded networks.
-- The regions, which are compared with the proved depth at every place where lines through stations cross.
-- The order of sites that have the same worst depth, and the ranking's last two columns.
-- Reading the files, gathering points into faults, choosing the points whose outages are listed, and writing the answers and names into the report and the map.
+- **Reading the files:** that no row is skipped and no coordinate is rounded.
+- **The regions' outlines:** that the corners go counterclockwise with none to spare, and the areas. Corners are compared with exact fractions in small networks, both on a grid and scattered. In larger networks that span the whole range of coordinates, the depth is measured on both sides of every edge.
+- **Order and ties:** the order of the faults, the order of sites that have the same worst depth, and the ranking's last two columns.
+- **The report.** For small generated networks, every line on faults and sites is compared with a plain model, and the safe ground's corners with the proved ones. The headline and the table of regions have only fixed examples.
+- **The map.** For small generated networks, it's read back by its own grid and legend: where each region, fault and marker is, the depth, standing or rank that it shows, and which site is marked as best. Placing the names has only fixed examples.
+- **The command:** its options, its exit codes, and saving the map whole and never over an input.
