@@ -63,3 +63,13 @@ test "one bad row refuses the whole file, wherever it is" {
   rows.insert(each(1..4), bad)
   expect parse(rows.join("\n"), each(Names.all)) fails _
 }
+
+test "ditto marks can't hide a row" {
+  text = """
+    name,x,y,source
+    Coast,55,45,survey
+    Coast,60,50,"
+    Coast,116,54,"
+    """
+  expect parse(text, :shared) fails _
+}
