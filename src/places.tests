@@ -73,3 +73,33 @@ test "ditto marks can't hide a row" {
     """
   expect parse(text, :shared) fails _
 }
+
+table Remark | typed: Str {
+  plain      | "vault"
+  ditto      | `"`
+  unclosed   | `"moved`
+  inches     | `pipe 6"`
+  quoted     | `"old, dry"`
+}
+
+type Remarks = List<(Remark, Remark)> where 2 <= it.size <= 4
+
+test "wherever quotes are typed, each line is a place or the file is refused" (remarks: Remarks) {
+  (first_column, second_column) = (each(0..4), each(0, 4))
+  var text = ""
+  for line, (first, second) in remarks {
+    var cells: List<Text> = if line == 0 { ["name", "x", "y"] } else { ["F", "{line}e-9", "0"] }
+    cells.insert(first_column, first.typed)
+    cells.insert(second_column, second.typed)
+    text.add(cells.join(",") + "\n")
+  }
+
+  found = parse(text, :shared) catch _ { return }
+  expect points(found) == List.filled_by(remarks.size - 1, index => at(index + 1, 0))
+}
+
+test "a remark may run over several lines" {
+  remark = "\"Hill Farm{each("\n", "\r\n")}12, Mill Lane, Alder, Bay County, 90210\n\""
+  text = each("name,x,y,site\nA,1e-9,0,{remark}\n", "site,name,x,y\n{remark},A,1e-9,0\n")
+  expect parse(text, :unique) == [Place { name: "A", point: at(1, 0) }]
+}
