@@ -12,6 +12,7 @@ pub type Names = unique | shared
 pub type Problem =
   | no_rows
   | missing_column(Text)
+  | joined_rows(line: Size)
   | bad_name(line: Size)
   | repeated_name(line: Size, first_line: Size)
   | bad_coordinate(line: Size, column: Text)
@@ -21,6 +22,7 @@ pub Problem is Shown {
     match self {
       :no_rows => "there are no rows below the header"
       :missing_column(column) => "the header has no column {column} (it needs name, x and y)"
+      :joined_rows(line) => "line {line}: a quote joins this line to another row"
       :bad_name(line) => "line {line}: the name is blank or has a control character"
       :repeated_name(line, first_line) => "line {line}: line {first_line} already has this name"
       :bad_coordinate(line, column) =>
@@ -32,13 +34,16 @@ pub Problem is Shown {
 // Returns a place for each row, and at least one.
 pub fn parse(text: Str, names: Names) -> List<Place> {
   var reader = csv.named_reader(text, ',')
+  header = copy reader.names
   reader.rename_columns(column => column.trim().lower_ascii())
   name_column = find_column(reader.names, "name")
   x_column = find_column(reader.names, "x")
   y_column = find_column(reader.names, "y")
+  if count_positions(header, x_column, y_column) > 0 { fail Problem.joined_rows(reader.line) }
 
   var places = List<Place>(), first_lines = Map<Text, Size>()
   while reader.next() {
+    if count_positions(reader.row, x_column, y_column) > 1 { fail Problem.joined_rows(reader.line) }
     name = read_name(reader, name_column)
     first_line = first_lines.get_or_insert(name, reader.line)
     if names is :unique and first_line != reader.line {
@@ -63,6 +68,21 @@ pub spec fn positions(places: [Place]) -> [Point] { places.map(place => place.po
 
 fn find_column(header: [Text], name: Str) -> Size {
   header.find_where(column => column == name) else fail Problem.missing_column(name)
+}
+
+// CSV takes all that's between two quotes as one cell, even if they were meant as ditto marks on
+// different rows. So this reads each of a row's lines alone, and counts those that have a position.
+fn count_positions(row: [Text], x_column: Size, y_column: Size) -> Int {
+  // A comma that's quoted within one line doesn't start a column.
+  joined = row.map(cell => if cell.has('\n') { cell } else { cell.replace(",", " ") }).join(",")
+  joined.lines().count(line => {
+    is_number = line.split(',').map(cell => cell.trim().to_float() is not none)
+
+    // If the line has cells to spare, they may be on either side of its position.
+    [0, max(is_number.size - row.size, 0)].any(shift => {
+      is_number.get(x_column + shift) == true and is_number.get(y_column + shift) == true
+    })
+  })
 }
 
 // An accent can be typed in two ways, which mustn't make two names.

@@ -71,7 +71,15 @@ test "ditto marks can't hide a row" {
     Coast,60,50,"
     Coast,116,54,"
     """
-  expect parse(text, :shared) fails _
+  expect parse(text, :shared) fails Problem.joined_rows(3)
+}
+
+test "nor can quotes in the header" {
+  expect parse([`name,x,y,"`, `A,1,2,"`, `B,3,4,`].join("\n"), :unique) fails Problem.joined_rows(1)
+  expect parse(
+    [`"a,",name,x,y`, `"b,c,A,1,2`, `d,",B,3,4`].join("\n"),
+    :unique,
+  ) fails Problem.joined_rows(2)
 }
 
 table Remark | typed: Str {
