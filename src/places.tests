@@ -111,3 +111,8 @@ test "a remark may run over several lines" {
   text = each("name,x,y,site\nA,1e-9,0,{remark}\n", "site,name,x,y\n{remark},A,1e-9,0\n")
   expect parse(text, :unique) == [Place { name: "A", point: at(1, 0) }]
 }
+
+test "columns that are ignored may share a heading" {
+  expect parse("name,x,unit,y,unit\nA,1e-9,m,2e-9,m\n", :unique)
+    == [Place { name: "A", point: at(1, 2) }]
+}
