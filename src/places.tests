@@ -116,3 +116,31 @@ test "columns that are ignored may share a heading" {
   expect parse("name,x,unit,y,unit\nA,1e-9,m,2e-9,m\n", :unique)
     == [Place { name: "A", point: at(1, 2) }]
 }
+
+table Heading | typed: Str | is_needed: Bool {
+  unit        | "unit"     | false
+  loud_unit   | " UNIT"    | false
+  empty       | ""         | false
+  space       | " "        | false
+  second_name | "Name"     | true
+  second_x    | "x"        | true
+  second_y    | "Y "       | true
+}
+
+type MoreColumns = List<(Heading, u8)> where it.size <= 4
+
+test "more columns change nothing, unless one is a second name, x or y" (more: MoreColumns) {
+  var header: List<Text> = ["name", "x", "y"], row: List<Text> = ["A", "1e-9", "2e-9"]
+  for (heading, position) in more {
+    column = Int(position) % (header.size + 1)
+    header.insert(column, heading.typed)
+    row.insert(column, "7")
+  }
+
+  text = "{header.join(",")}\n{row.join(",")}\n"
+  if more.any(((heading, _)) => heading.is_needed) {
+    expect parse(text, :unique) fails _
+  } else {
+    expect parse(text, :unique) == [Place { name: "A", point: at(1, 2) }]
+  }
+}
