@@ -21,7 +21,7 @@
 - Each site is judged alone, as the only new station.
 - Two stations, or two sites, may share a position but not a name. Case counts in a name, and spaces around it don't. A name can't be blank or hold a control character.
 - In an outage, a name that has a comma or a quote is quoted as in CSV.
-- Columns may be in any order and any case, and other columns are ignored. A file with no rows is refused, and so is an option that's given twice.
+- Columns may be in any order and any case, and other columns are ignored, whatever their headings. A file with no rows, or with a second name, x or y column, is refused, and so is an option that's given twice.
 - A quoted cell may run over several lines, but the file is refused if that would hide a line with its own x and y, as ditto marks (") can.
 - The map is saved whole or not at all, before the report is printed, and never over an input.
 - On a crowded map, a name that has no room is left off. Its marker is still drawn.

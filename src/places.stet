@@ -12,6 +12,7 @@ pub type Names = unique | shared
 pub type Problem =
   | no_rows
   | missing_column(Text)
+  | repeated_column(Text)
   | joined_rows(line: Size)
   | bad_name(line: Size)
   | repeated_name(line: Size, first_line: Size)
@@ -22,6 +23,7 @@ pub Problem is Shown {
     match self {
       :no_rows => "there are no rows below the header"
       :missing_column(column) => "the header has no column {column} (it needs name, x and y)"
+      :repeated_column(column) => "the header has more than one column {column}"
       :joined_rows(line) => "line {line}: a quote joins this line to another row"
       :bad_name(line) => "line {line}: the name is blank or has a control character"
       :repeated_name(line, first_line) => "line {line}: line {first_line} already has this name"
@@ -33,16 +35,21 @@ pub Problem is Shown {
 
 // Returns a place for each row, and at least one.
 pub fn parse(text: Str, names: Names) -> List<Place> {
-  var reader = csv.named_reader(text, ',')
-  header = copy reader.names
-  reader.rename_columns(column => column.trim().lower_ascii())
-  name_column = find_column(reader.names, "name")
-  x_column = find_column(reader.names, "x")
-  y_column = find_column(reader.names, "y")
+  // `csv.named_reader` won't do, since it refuses a repeated heading even on a column that's
+  // ignored.
+  var reader = csv.reader(text, ',')
+  header: List<Text> = if reader.next() { reader.row } else { [] }
+  name_column = find_column(header, "name")
+  x_column = find_column(header, "x")
+  y_column = find_column(header, "y")
   if count_positions(header, x_column, y_column) > 0 { fail Problem.joined_rows(reader.line) }
 
   var places = List<Place>(), first_lines = Map<Text, Size>()
   while reader.next() {
+    if reader.row.size != header.size {
+      fail csv.ParseError { line: reader.line, kind: :wrong_cell_count }
+    }
+
     if count_positions(reader.row, x_column, y_column) > 1 { fail Problem.joined_rows(reader.line) }
     name = read_name(reader, name_column)
     first_line = first_lines.get_or_insert(name, reader.line)
@@ -50,7 +57,11 @@ pub fn parse(text: Str, names: Names) -> List<Place> {
       fail Problem.repeated_name(reader.line, first_line)
     }
 
-    point = Point { x: read_coordinate(reader, x_column), y: read_coordinate(reader, y_column) }
+    point = Point {
+      x: read_coordinate(reader, x_column, "x"),
+      y: read_coordinate(reader, y_column, "y"),
+    }
+
     places.push(Place { name, point })
   }
 
@@ -67,7 +78,9 @@ pub fn points(places: [Place]) -> List<Point> {
 pub spec fn positions(places: [Place]) -> [Point] { places.map(place => place.point) }
 
 fn find_column(header: [Text], name: Str) -> Size {
-  header.find_where(column => column == name) else fail Problem.missing_column(name)
+  headings = header.map(heading => heading.trim().lower_ascii())
+  if headings.count(heading => heading == name) > 1 { fail Problem.repeated_column(name) }
+  headings.find_where(heading => heading == name) else fail Problem.missing_column(name)
 }
 
 // CSV takes all that's between two quotes as one cell, even if they were meant as ditto marks on
@@ -95,7 +108,6 @@ fn read_name(reader: csv.Reader, column: Size) -> Text {
   name
 }
 
-fn read_coordinate(reader: csv.Reader, column: Size) -> Coordinate {
-  units.read(reader.row[column].trim())
-    else fail Problem.bad_coordinate(reader.line, reader.names[column])
+fn read_coordinate(reader: csv.Reader, column: Size, axis: Str) -> Coordinate {
+  units.read(reader.row[column].trim()) else fail Problem.bad_coordinate(reader.line, axis)
 }

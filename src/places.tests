@@ -17,6 +17,7 @@ test "only a fault's points may share a name" {
 test "a bad file is refused, and the line is named" {
   expect parse("", :unique) fails Problem.missing_column("name")
   expect parse("name,x,lat\nA,1,2\n", :unique) fails Problem.missing_column("y")
+  expect parse("name,x,y,X\nA,1,2,3\n", :unique) fails Problem.repeated_column("x")
   expect parse("name,x,y\n", :unique) fails Problem.no_rows
   expect parse("name,x,y\n ,1,2\n", :unique) fails Problem.bad_name(2)
   expect parse("name,x,y\nA\u{1b}[2J,1,2\n", :unique) fails Problem.bad_name(2)
