@@ -131,3 +131,10 @@ test "each name is beside its own marker" {
     expect nearby.map(mark => mark.words) == [name]
   }
 }
+
+test "a fault point that's outside isn't hidden by the safe one beside it" {
+  stations = named("S", [at(0, 0), at(1000, 0), at(0, 1000)])
+  image = Picture.read(draw(Study(stations, named("F", [at(500, -1), at(500, 1)]), [], 0)))
+  expect image.map.last_where(mark => mark.tip.starts_with("F, "))?.tip
+    == "F, point 1: depth 0, outside"
+}
