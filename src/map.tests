@@ -1,6 +1,6 @@
 import ./model { Cell, Cells, at }
 import ./networks { Network, position, station_name }
-import ./picture { Picture }
+import ./picture { Mark, Picture }
 import ./places { Place }
 
 fn named(name: Str, points: [Point]) -> List<Place> { points.map(point => Place { name, point }) }
@@ -137,4 +137,23 @@ test "a fault point that's outside isn't hidden by the safe one beside it" {
   image = Picture.read(draw(Study(stations, named("F", [at(500, -1), at(500, 1)]), [], 0)))
   expect image.map.last_where(mark => mark.tip.starts_with("F, "))?.tip
     == "F, point 1: depth 0, outside"
+}
+
+// Marks other than fault points give no warning.
+fn warning_level(mark: Mark) -> Int {
+  if mark.tip.ends_with("outside") { 2 } else if mark.tip.ends_with("at risk") { 1 } else { 0 }
+}
+
+test "nothing covers a fault point's warning, except one that's as grave" (network: Network) {
+  found = network.study()
+  rows = network.findings().map(along => Place { name: along.fault, point: position(along.cell) })
+
+  // A distant site shrinks the network until its markers all overlap.
+  distant = named("Far", [at(each(60, 1000) * 1_000_000_000, 0)])
+  marks = Picture.read(draw(Study(found.stations, rows, found.sites + distant, found.failures))).map
+  for index, mark in marks {
+    for above in marks[index + 1..] {
+      if warning_level(above) < warning_level(mark) { expect not above.may_cover(mark) }
+    }
+  }
 }

@@ -13,6 +13,15 @@ pub data Mark {
   tip: Text,
 }
 
+// Whether the box around this mark comes within a marker's radius of the other's first point.
+pub fn Mark.may_cover(self, other: Mark) -> Bool {
+  (x, y) = other.points[0]
+  @points.any(at => at.0 < x + 5.0)
+    and @points.any(at => at.0 > x - 5.0)
+    and @points.any(at => at.1 < y + 5.0)
+    and @points.any(at => at.1 > y - 5.0)
+}
+
 // The marks in the order that they're drawn.
 pub data Picture { map: List<Mark>, legend: List<Mark> }
 
