@@ -24,4 +24,5 @@
 - Columns may be in any order and any case, and other columns are ignored, whatever their headings. A file with no rows, or with a second name, x or y column, is refused, and so is an option that's given twice.
 - A quoted cell may run over several lines, but the file is refused if that would hide a line with its own x and y, as ditto marks (") can.
 - The map is saved whole or not at all, before the report is printed, and never over an input.
+- Where markers overlap, fault points that are outside go on top, then those at risk, stations, sites and safe fault points.
 - On a crowded map, a name that has no room is left off. Its marker is still drawn.

@@ -1,6 +1,6 @@
 // Draws a study as an SVG map.
 import markup
-import ./faults
+import ./faults { Standing }
 import ./labels { Layout }
 import ./legend
 import ./places
@@ -22,9 +22,13 @@ pub fn draw(study: Study) -> Text {
   layers = [
     draw_grid(view),
     draw_regions(study, view),
-    draw_faults(study, view),
+    draw_fault_lines(study, view),
+    draw_fault_points(study, view, :safe),
     draw_sites(study, view),
     draw_stations(study, view),
+    // Markers overlap, so warnings go over the rest, with the gravest on top.
+    draw_fault_points(study, view, :at_risk),
+    draw_fault_points(study, view, :outside),
     draw_names(study, view),
   ].map(layer => Html.join(layer))
 
@@ -103,14 +107,17 @@ fn draw_flat(corners: [Pixel], color: Str, thickness: F64) -> Html {
   shapes.line(corners, color, thickness)
 }
 
-fn draw_faults(study: Study, view: Viewport) -> List<Html> {
+fn draw_fault_lines(study: Study, view: Viewport) -> List<Html> {
+  study.faults.map(fault => {
+    shapes.line(fault.points.map(along => view.pixel(along.point)), shapes.fault_color, 2.0)
+  })
+}
+
+fn draw_fault_points(study: Study, view: Viewport, standing: Standing) -> List<Html> {
   var parts = List<Html>()
   for fault in study.faults {
-    parts.push(
-      shapes.line(fault.points.map(along => view.pixel(along.point)), shapes.fault_color, 2.0)
-    )
     for index, along in fault.points {
-      standing = faults.standing(along.depth, study.failures)
+      if faults.standing(along.depth, study.failures) != standing { continue }
       tip = "{fault.name}, point {index + 1}: depth {along.depth}, {standing.label}"
       parts.push(shapes.with_tip(tip, shapes.fault_point(view.pixel(along.point), standing)))
     }
