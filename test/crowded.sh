@@ -1,0 +1,19 @@
+#!/bin/sh
+# Has the built program, $PROGRAM, draw maps of 490,000 markers. Each takes a few seconds, but would
+# take minutes if the work grew with the square of that number.
+set -eu
+
+printf 'name,x,y\nA,0,0\nB,700,0\nC,700,700\nD,0,700\n' > stations.csv
+printf 'name,x,y\nMain,350,350\n' > fault.csv
+
+awk 'BEGIN {
+  print "name,x,y"
+  for (x = 0; x < 700; x++) for (y = 0; y < 700; y++) print "P" x "_" y "," x "," y
+}' > grid.csv
+
+expect_quick_map() {
+  timeout 60 "$PROGRAM" stations.csv "$@" --map /dev/null > /dev/null \
+    || { echo "$*: no map within a minute"; exit 1; }
+}
+
+expect_quick_map --faults fault.csv --sites grid.csv
