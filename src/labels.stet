@@ -56,3 +56,21 @@ test "names at one position take different sides, and stay in the picture" {
   expect layout.place("CD", marker) == Pixel { x: 32.0, y: 10.0 }
   expect layout.place("EF", marker) is none
 }
+
+type Markers = List<(u8, u8)> where it.size <= 12
+
+test "a name covers no marker or other name, and a lone one is always placed" (given: Markers) {
+  markers = given.map(((x, y)) => Pixel { x: F64(x) / 3.0, y: F64(y) / 3.0 })
+  var layout = Layout(90.0, 90.0, markers), placed = List<Pixel>()
+  for marker in markers {
+    middle = layout.place("AB", marker) else continue
+    expect 8.0 <= middle.x <= 82.0 and 7.0 <= middle.y <= 83.0
+
+    // A name is 16 by 14 and a marker's room is 18 by 18. They may share less than a pixel.
+    expect markers.all(at => (at.x - middle.x).abs() > 16.0 or (at.y - middle.y).abs() > 15.0)
+    expect placed.all(at => (at.x - middle.x).abs() > 15.0 or (at.y - middle.y).abs() > 13.0)
+    placed.push(middle)
+  }
+
+  if markers.size == 1 { expect placed.size == 1 }
+}

@@ -17,3 +17,12 @@ expect_quick_map() {
 }
 
 expect_quick_map --faults fault.csv --sites grid.csv
+
+# The same points, all in one pixel.
+printf 'name,x,y\nFar,1e6,1e6\n' > far.csv
+expect_quick_map --faults far.csv --sites grid.csv
+
+# As a fault each, and then as one fault.
+expect_quick_map --faults grid.csv
+sed 's/^P[^,]*/Main/' grid.csv > long.csv
+expect_quick_map --faults long.csv
