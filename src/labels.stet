@@ -9,17 +9,20 @@ const marker_radius = 9.0
 
 data Patch { center: Pixel, half_width: F64, half_height: F64 }
 
-fn Patch.overlaps(self, other: Patch) -> Bool {
-  (@center.x - other.center.x).abs() < @half_width + other.half_width
-    and (@center.y - other.center.y).abs() < @half_height + other.half_height
-}
+// The pixels in `left..right` and `top..bottom`.
+data Block { left: Int, right: Int, top: Int, bottom: Int }
 
-pub type Layout { width: F64, height: F64, taken: List<Patch> }
+// Room is tracked by the pixel, so placing a name takes no longer when there are more markers.
+pub type Layout { width: F64, height: F64, taken_rows: List<List<Bool>> }
 
 pub fn Layout.new(width: F64, height: F64, markers: [Pixel]) -> Layout {
-  taken =
-    markers.map(center => Patch { center, half_width: marker_radius, half_height: marker_radius })
-  Layout { width, height, taken }
+  taken_rows = List.filled(nearest(height), List.filled(nearest(width), false))
+  var layout = Layout { width, height, taken_rows }
+  for center in markers {
+    layout.reserve(Patch { center, half_width: marker_radius, half_height: marker_radius })
+  }
+
+  layout
 }
 
 // Reserves room for a name beside its marker, and returns the middle of that room. Returns none if
@@ -35,7 +38,7 @@ pub fn Layout.place(edit self, name: Str, marker: Pixel) -> Pixel? {
 
     patch = Patch { center, half_width, half_height }
     if @has_room_for(patch) {
-      @taken.push(patch)
+      @reserve(patch)
       return center
     }
   }
@@ -46,7 +49,31 @@ pub fn Layout.place(edit self, name: Str, marker: Pixel) -> Pixel? {
 fn Layout.has_room_for(self, patch: Patch) -> Bool {
   patch.half_width <= patch.center.x <= @width - patch.half_width
     and patch.half_height <= patch.center.y <= @height - patch.half_height
-    and not @taken.any(other => other.overlaps(patch))
+    and not @is_any_taken(patch)
+}
+
+fn Layout.is_any_taken(self, patch: Patch) -> Bool {
+  Block { left, right, top, bottom } = @pixels_under(patch)
+  @taken_rows[top..bottom].any(row => row[left..right].has(true))
+}
+
+fn Layout.reserve(edit self, patch: Patch) {
+  Block { left, right, top, bottom } = @pixels_under(patch)
+  for edit row in @taken_rows[top..bottom] { row[left..right].fill(true) }
+}
+
+// Leaves out any part of the patch that's off the picture.
+fn Layout.pixels_under(self, patch: Patch) -> Block {
+  Block {
+    left: nearest(max(patch.center.x - patch.half_width, 0.0)),
+    right: nearest(min(patch.center.x + patch.half_width, @width)),
+    top: nearest(max(patch.center.y - patch.half_height, 0.0)),
+    bottom: nearest(min(patch.center.y + patch.half_height, @height)),
+  }
+}
+
+fn nearest(pixels: F64) -> Int {
+  pixels.round().to_int() else panic("a picture's size is finite")
 }
 
 test "names at one position take different sides, and stay in the picture" {
