@@ -26,5 +26,9 @@ expect_text out 'Fault Main: depth 1, at risk'
 expect_exit 2 "$PROGRAM" missing
 expect_text err 'no such file or folder'
 
+ln -s loop loop
+expect_exit 3 "$PROGRAM" stations.csv --map loop
+expect_text err "couldn't save the map"
+
 expect_exit 0 "$PROGRAM" --help
 expect_text out usage
