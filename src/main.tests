@@ -1,6 +1,6 @@
 // These tests run the real main on a simulated machine.
 import server/scenarios {
-  CommandResult, check_all_or_nothing, read_file, run_command, start_command, write_file,
+  CommandResult, check_all_or_nothing, main_host, read_file, run_command, start_command, write_file,
 }
 import ./model { Cell }
 import ./networks { Finding, Network, fault_name, site_name, station_name, written }
@@ -111,6 +111,19 @@ test "a map that can't be saved ends the tool with 3" with scenarios {
       exit_code: 3,
       stderr: "surround: couldn't save the map: nowhere/out.svg: no such file or folder\n",
     }
+  })
+}
+
+test "whichever file is out of reach, the exit code says if it's an input or the map"
+    with scenarios {
+  with_tool(() => {
+    write_file("sites", stations_csv)
+    write_file("out.svg", "the old map")
+    file = each("stations", "faults", "sites", "out.svg")
+    main_host().edit_disk(disk => { disk.denied = [file] })
+    output = run_command("stations --faults faults --sites sites --map out.svg")
+    expect output.exit_code == if file == "out.svg" { 3 } else { 2 }
+    expect output.stdout == "" and output.stderr.contains("{file}: ")
   })
 }
 
