@@ -28,14 +28,16 @@ fn read_places(file: cli.File?, names: Names) -> List<Place> {
   places.parse(text, names) catch e { fail Failure.bad_input("{given.text()}: {e}") }
 }
 
+fn unsaved_map(error: io.Error) -> Failure {
+  :lost_output("couldn't save the map: {error.unquoted()}")
+}
+
+// The inputs have been read by now, so a path that can't be looked at is the map's.
 fn refuse_to_overwrite_inputs(options: Options) {
   output = options.map else return
   for file in [some(options.stations), options.faults, options.sites] {
     input = file else continue
-    is_same = io.is_same_file(input.path(), output.path()) catch e {
-      fail Failure.bad_input("{e.unquoted()}")
-    }
-
+    is_same = io.is_same_file(input.path(), output.path()) catch e { fail unsaved_map(e) }
     if is_same {
       fail Failure.bad_input("--map would overwrite the input {input.text()}")
     }
@@ -43,16 +45,14 @@ fn refuse_to_overwrite_inputs(options: Options) {
 }
 
 fn save_map(study: Study, file: cli.File) {
-  io.save_or_print(file.path(), add => add(map.draw(study))) catch e {
-    fail Failure.lost_output("couldn't save the map: {e.unquoted()}")
-  }
+  io.save_or_print(file.path(), add => add(map.draw(study))) catch e { fail unsaved_map(e) }
 }
 
 fn run(options: Options) {
-  refuse_to_overwrite_inputs(options)
   stations = read_places(options.stations, :unique)
   fault_rows = read_places(options.faults, :shared)
   sites = read_places(options.sites, :unique)
+  refuse_to_overwrite_inputs(options)
   study = Study(stations, fault_rows, sites, options.failures)
   if options.map is some(file) { save_map(study, file) }
   io.with_stdout(add => add(report.write(study))) catch e {
