@@ -1,10 +1,11 @@
 # Notes
 
 ## Open questions about the spec
-- **Which coordinates?** The spec speaks of half-planes, so they're x and y on a flat map, all in one unit. Nothing is projected. Longitude and latitude can be given as x and y, but a line is then straight in degrees, and isn't a great circle.
+- **Which coordinates?** The spec speaks of half-planes, so they're x and y on a flat map, all in one unit. Nothing is projected. Longitude and latitude can be given as x and y, but a line is then straight in degrees, and isn't a great circle. A network that crosses the 180th meridian gets wrong answers unless its longitudes run from 0 to 360.
 - **Does a station on the line count as on the side?** Yes, on both sides. That makes depth the size of the smallest outage that leaves the point outside the hull. So a point on the hull's edge, or at a working station, is still surrounded.
-- **Which outages are named?** Only a point's smallest ones, since any outage that includes one of those exposes it too.
+- **Which outages are named?** Only a point's smallest ones. A larger outage can expose it without including any of those, even within `--failures`. Should those be listed too?
 - **What ranks sites after the worst depth?** Fewer fault points left at that depth, then more fault points deepened, then the order of the file.
+- REVIEWS.md has examples, and some smaller questions for the owner.
 
 ## Rules that must always hold
 1. A point's depth is exactly the fewest stations on one side of any line through it, even when stations line up or share a position.

@@ -12,7 +12,7 @@ A point's **depth** is the fewest stations on one side of any line through it, c
 
 Only the stations are required, though `--sites` needs `--faults`. `--failures` (or `-k`) is 1 by default.
 
-Each input is a CSV file with the columns `name`, `x` and `y`. A fault has a row for each of its points, in order along it, all with its name. Coordinates are on a flat map, in any one unit, such as UTM meters. They run from -1e9 to 1e9, with up to 9 decimal places.
+Each input is a CSV file with the columns `name`, `x` and `y`. A fault has a row for each of its points, in order along it, all with its name. Coordinates are on a flat map, in any one unit, such as UTM meters. They run from -1e9 to 1e9, with up to 9 decimal places. Project longitudes and latitudes first: the program would take them as flat, which is badly wrong across the 180th meridian.
 
 The report lists the nested regions, and the corners of the **safe ground**, which stays surrounded after that many failures. Then come the faults and the sites. The example's ends with:
 
@@ -31,7 +31,7 @@ The report lists the nested regions, and the corners of the **safe ground**, whi
          4  Summit       30  105            0                1                3
          5  Airfield     70   32            0                1                0
 
-A point is **at risk** if that many failures can expose it. The smallest outages are listed for each such point, and for each fault's shallowest points even when they're safe. On the map, hover over a marker or a region to see its details.
+A point is **at risk** if that many failures can expose it. The smallest outages are listed for each such point, and for each fault's shallowest points even when they're safe. Larger outages of other stations may expose it too: losing BRK and CDR also exposes Coast's first point. On the map, hover over a marker or a region to see its details.
 
 The exit code is 0 whatever the report finds, 2 for a bad option or input, and 3 if the map or the report couldn't be written.
 
@@ -41,10 +41,10 @@ On four cores, 2,000 stations with 10,000 fault points and 10,000 sites take abo
 
 For every network, even when stations line up or share a position, in the terms that src/terms.stet defines:
 - **Depth** is exact. A point stays surrounded whenever fewer stations than its depth fail, and some outage of just that size exposes it.
-- **Outages.** Each one that's listed has as many stations as the depth, and leaves its point outside the hull of the rest. No smaller one does, none of that size is left out, and none is listed twice.
+- **Outages.** Each one that's listed has as many stations as the depth, and leaves its point outside the hull of the rest. No smaller one does, none of that size is left out, and none is listed twice. Larger outages aren't listed.
 - **Regions.** There's one for each depth that any ground has. Its corners, before they're rounded, enclose all the ground of that depth or more, and no other ground. Each is then rounded to the nearest 9 decimal places.
 - **The safe ground,** before that rounding, has every point that stays surrounded after the given number of failures, and no other. There's none only when no ground is deep enough.
-- **Faults.** Each row appears once, in order, in the one fault of its name, with its true depth. A fault's depth is that of its shallowest point. The points that are shallowest or aren't safe have their own outages listed, and the rest have none.
+- **Faults.** Each row appears once, in order, in the one fault of its name, with its true depth. A fault's depth is that of its shallowest point. The points that are shallowest or aren't safe have their smallest outages listed, and the rest have none.
 - **Standing.** A point's depth counts as safe just when no outage of the given size exposes it, and as outside just when it's exposed already.
 - **Sites.** Every site is ranked once, its worst depth is what the shallowest fault point would really have, and no site comes above one with a greater worst depth.
 
@@ -56,5 +56,5 @@ The proofs start at the places that were read from the files. They stop at the `
 - **The regions' outlines:** that the corners go counterclockwise with none to spare, and the areas. Corners are compared with exact fractions in small networks, both on a grid and scattered. In larger networks that span the whole range of coordinates, the depth is measured on both sides of every edge.
 - **Order and ties:** the order of the faults, the order of sites that have the same worst depth, and the ranking's last two columns.
 - **The report.** For small generated networks, every line on faults and sites is compared with a plain model, and the safe ground's corners with the proved ones. The headline and the table of regions have only fixed examples.
-- **The map.** For small generated networks, it's read back by its own grid and legend: where each region, fault and marker is, the depth, standing or rank that it shows, and which site is marked as best. Placing the names has only fixed examples.
+- **The map.** For small generated networks, it's read back by its own grid and legend: where each region, fault and marker is, the depth, standing or rank that it shows, which site is marked as best, and that nothing milder covers a fault point that isn't safe. Names are checked for overlaps, but that each is beside its own marker has only fixed examples.
 - **The command:** its options, its exit codes, and saving the map whole and never over an input.
