@@ -17,6 +17,8 @@
 5. **A map whose path couldn't be reached gave exit code 2.** It now gives 3.
 
 ### For the owner to decide
+All seven have since been settled, and NOTES.md has the rules. Larger outages are to be listed, and the rest stay as they were.
+
 1. **Should larger outages be listed?** With `--failures 2`, the example lists only DUN for Coast's first point, but losing BRK and CDR exposes it too. Someone who protects DUN could think that the point is safe. The alternative is to list every outage within `--failures` that has no station to spare, which makes the report longer.
 2. **Should longitude and latitude be supported?** They're taken as flat, with no warning. With stations at longitudes 178 and -179 and no failures, a point between them at 179.5 is called outside, and one at 170 safe. The alternative is an option that projects them.
 3. **Should long coordinates be rounded?** An export with more than 9 decimal places is refused. The alternative is an option to round it.
