@@ -39,6 +39,15 @@ pub fn Fan.count_half_turn(self, start: Offset) -> Int {
   if start.is_northern() { @count_at_center() + between } else { @stations.size + between }
 }
 
+// The spoke that's met first in the half turn that starts just past `start`, if that has any.
+pub fn Fan.first_in_half_turn(self, start: Offset) -> Offset? {
+  require not start.is_zero()
+
+  // After the last spoke, the turn goes on through east to the first.
+  next = try (@spokes.get(@count_up_to(start)) else @spokes.first())
+  if start.half_turn_has(next) { next } else { none }
+}
+
 pub fn Fan.count_at_center(self) -> Int { @stations.size - @spokes.size }
 
 // Counts the spokes whose angle is at most that of `direction`.

@@ -19,3 +19,14 @@ test "a half turn's count matches a look at each station" (
   expect Fan(stations, center).count_half_turn(start)
     == stations.count(station => start.half_turn_has(center.to(station)))
 }
+
+test "a half turn's first spoke is past its start, and may be past east or straight behind" {
+  (east, north, south) = (Offset { x: 1, y: 0 }, Offset { x: 0, y: 1 }, Offset { x: 0, y: -1 })
+  stations = [at(0, 0), at(0, 1), at(1, 0)]
+  fan = Fan(stations, at(0, 0))
+  expect fan.first_in_half_turn(east) == north
+  expect fan.first_in_half_turn(south) == east
+  expect fan.first_in_half_turn(east.opposite()) == east
+  expect fan.first_in_half_turn(north) is none
+  expect Fan(stations[..1], at(0, 0)).first_in_half_turn(east) is none
+}
