@@ -69,6 +69,24 @@ pub fn smallest_outages(stations: [Point], point: Point) -> List<List<Size>> {
   panic("nothing is surrounded once every station has failed")
 }
 
+// Tries every outage of at most `limit` stations, and returns those that expose the point but
+// wouldn't if any one station came back. They're in order of size, and sorted within each size.
+pub fn outages_within(stations: [Point], point: Point, limit: Int) -> List<List<Size>> {
+  indexes = List.filled_by(stations.size, index => Size(index))
+  var by_size = List.filled(stations.size + 1, List<List<Size>>())
+  for mask in 0..(1 << stations.size) {
+    failed = indexes.filter(index => ((mask >> index) & 1) == 1)
+    if failed.size > limit { continue }
+    working = indexes.filter(index => not failed.has(index)).map(index => stations[index])
+    if is_in_hull(working, point) { continue }
+    if failed.all(back => is_in_hull(working + [stations[back]], point)) {
+      by_size[failed.size].push(failed)
+    }
+  }
+
+  by_size.flat_map(outages => outages.sorted())
+}
+
 // Every number up to 32 divides this. So on a grid of this scale, lines through cells only cross at
 // whole coordinates.
 pub const fine_scale = 144_403_552_893_600

@@ -96,9 +96,9 @@ pub fn Survey.smallest_outages(self) -> List<Outage> {
   // If all the stations are at the point itself, any half turn holds them all.
   proof half_turn_counts_side(@fan.stations, @fan.center, east)
   outages: List<Outage> = if @weak_starts.is_empty() {
-    [@outage_from(east)]
+    [outage_from(@fan, east)]
   } else {
-    @weak_starts.map(start => @outage_from(start))
+    @weak_starts.map(start => outage_from(@fan, start))
   }
 
   prove every i in 0..outages.size {
@@ -119,20 +119,51 @@ pub fn Survey.smallest_outages(self) -> List<Outage> {
   outages
 }
 
-fn Survey.outage_from(self, start: Offset) -> Outage {
-  claim result.size == half_turn_count(@fan.stations, @fan.center, start)
-  claim terms.names_stations_once(@fan.stations, result)
-  claim terms.is_exposed(@fan.stations, result, @fan.center)
-  claim is_half_turn(@fan.stations, result, @fan.center, start)
+// Lists every outage of at most `limit` stations that exposes the point and has none to spare. If
+// the point is outside already, that's just the outage in which nothing fails.
+pub fn outages_within(stations: [Point], point: Point, limit: Size) -> List<Outage> {
+  fan = Fan(stations, point)
 
-  var outage = List<Size>()
-  for index, station in @fan.stations {
-    invariant terms.names_stations_once(@fan.stations[..index], outage)
-
-    if start.half_turn_has(@fan.center.to(station)) { outage.push(index) }
+  // If all the stations are at the point itself, any half turn holds them all.
+  if fan.spokes.is_empty() {
+    return if stations.size <= limit { [outage_from(fan, east)] } else { [] }
   }
 
-  proof losing_half_turn_exposes(@fan.stations, @fan.center, start, outage)
+  var starts = List<Offset>()
+  for spoke in fan.spokes {
+    is_repeat = starts.last() is some(previous) and previous.has_angle_of(spoke)
+    if not is_repeat and fan.count_half_turn(spoke) <= limit and not has_spare(fan, spoke) {
+      starts.push(spoke)
+    }
+  }
+
+  starts.map(start => outage_from(fan, start))
+}
+
+// Whether the half turn that starts just past a spoke has a station to spare. It does if, as it
+// turns on, its first station leaves it before another one comes in.
+fn has_spare(fan: Fan, start: Offset) -> Bool {
+  require not start.is_zero()
+
+  fan.first_in_half_turn(start) is some(leaving)
+    and fan.first_in_half_turn(start.opposite()) is some(entering)
+    and not leaving.half_turn_has(entering)
+}
+
+fn outage_from(fan: Fan, start: Offset) -> Outage {
+  claim result.size == half_turn_count(fan.stations, fan.center, start)
+  claim terms.names_stations_once(fan.stations, result)
+  claim terms.is_exposed(fan.stations, result, fan.center)
+  claim is_half_turn(fan.stations, result, fan.center, start)
+
+  var outage = List<Size>()
+  for index, station in fan.stations {
+    invariant terms.names_stations_once(fan.stations[..index], outage)
+
+    if start.half_turn_has(fan.center.to(station)) { outage.push(index) }
+  }
+
+  proof losing_half_turn_exposes(fan.stations, fan.center, start, outage)
   outage
 }
 

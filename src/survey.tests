@@ -48,6 +48,28 @@ test "outages match trying every set of stations against the hull" (cells: Cells
     == model.smallest_outages(stations, point)
 }
 
+test "a larger outage is listed unless it has a station to spare" {
+  // The second and last stations stand in for each other, so they only count as a pair.
+  stations = [at(0, 9), at(9, -1), at(-9, -9), at(9, -2)]
+  expect outages_within(stations, at(0, 0), 0).is_empty()
+  expect outages_within(stations, at(0, 0), 1).sorted() == [[0], [2]]
+  expect outages_within(stations, at(0, 0), each(2, 4, 1000)).sorted() == [[0], [1, 3], [2]]
+}
+
+test "outages within any limit match trying every set of stations, at any scale" (
+  cells: Cells,
+  cell: Cell,
+) {
+  expected = model.outages_within(model.place_all(cells), model.place(cell), cells.size).sorted()
+  for scale in [1, plane.max_coordinate / 2] {
+    (stations, point) = (model.place_all(cells, scale), model.place(cell, scale))
+    for limit in 0..=cells.size + 1 {
+      expect outages_within(stations, point, limit).sorted()
+        == expected.filter(outage => outage.size <= limit)
+    }
+  }
+}
+
 test "a site's effect matches the depth with that station added" (
   cells: List<Cell>,
   cell: Cell,
