@@ -19,6 +19,7 @@ The report lists the nested regions, and the corners of the **safe ground**, whi
     Fault Coast: depth 0, outside
       Point    x   y  Depth  Standing  Exposed by losing
           1   88  24      1  at risk   DUN
+                                       or BRK, CDR
           2  102  44      1  at risk   DUN
                                        or ELK
           3  116  54      0  outside   (already exposed)
@@ -31,7 +32,9 @@ The report lists the nested regions, and the corners of the **safe ground**, whi
          4  Summit       30  105            0                1                3
          5  Airfield     70   32            0                1                0
 
-A point is **at risk** if that many failures can expose it. The smallest outages are listed for each such point, and for each fault's shallowest points even when they're safe. Larger outages of other stations may expose it too: losing BRK and CDR also exposes Coast's first point. On the map, hover over a marker or a region to see its details.
+A point is **at risk** if that many failures can expose it. Each such point lists every outage of at most that many stations that exposes it and has no station to spare: if any one of them came back, the point would be surrounded again. So Coast's first point lists `DUN` and `BRK, CDR`, but not `CDR, DUN`, and backup power for DUN alone wouldn't cover it. Outages with fewer stations come first, and those of one size follow the order of the stations file. A safe fault's shallowest points list just their smallest outages, and other safe points list none.
+
+On the map, hover over a marker or a region to see its details.
 
 The exit code is 0 whatever the report finds, 2 for a bad option or input, and 3 if the map or the report couldn't be written.
 

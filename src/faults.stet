@@ -50,7 +50,9 @@ spec fn positions(fault: Fault) -> [Point] { fault.points.map(along => along.poi
 pub spec fn is_assessed(stations: [Point], fault: Fault, failures: Int) -> Bool {
   terms.is_worst_depth(stations, positions(fault), fault.depth) and every along in fault.points {
     along.depth == terms.depth(stations, along.point)
-      and if along.depth == fault.depth or along.depth <= failures {
+      and if along.depth <= failures {
+        terms.are_outages_within(stations, along.point, failures, along.outages)
+      } else if along.depth == fault.depth {
         terms.are_smallest_outages(stations, along.point, along.outages)
       } else {
         along.outages.is_empty()
@@ -77,9 +79,12 @@ fn assess_one(stations: [Point], name: Str, along: [Point], failures: Size) -> F
   })
 
   depth = points.map(found => found.depth).min() else panic("a fault has at least one point")
+
+  // If the fault is safe, this limit leaves just the smallest outages of its shallowest points.
+  limit = max(depth, failures)
   for edit found in points {
-    if found.depth <= max(depth, failures) {
-      found.outages = Survey(stations, found.point).smallest_outages()
+    if found.depth <= limit {
+      found.outages = survey.outages_within(stations, found.point, limit)
     }
   }
 

@@ -17,6 +17,12 @@ test "outages are listed at the shallowest points, and wherever the failures are
     == [[[0, 1]], [[0, 1, 2]], [], [[5, 6]]]
 }
 
+test "a point at risk lists larger outages too, once the failures are enough for them" {
+  expect assess(line, [row("a", 1)], 5)[0].points[0].outages == [[0, 1]]
+  expect assess(line, [row("a", 1)], 6)[0].points[0].outages.sorted()
+    == [[0, 1], [1, 2, 3, 4, 5, 6]]
+}
+
 test "a point is safe only if it's deeper than the number of failures" {
   expect [0, 1, 2, 3].map(depth => standing(depth, 2)) == [:outside, :at_risk, :at_risk, :safe]
   expect [0, 1].map(depth => standing(depth, 0)) == [:outside, :safe]
@@ -29,7 +35,7 @@ test "faults match a plain model, in the order of their first rows" (
   cells: Cells,
   named_cells: Rows,
 ) {
-  failures = each(0, 2)
+  failures = each(0, 2, 10)
   stations = model.place_all(cells)
   rows = named_cells.map(((name, cell)) => Place { name: name.name, point: model.place(cell) })
   var names = List<Text>(), expected = List<Fault>()
@@ -38,12 +44,10 @@ test "faults match a plain model, in the order of their first rows" (
     along = rows.filter(place => place.name == name).map(place => place.point)
     least = along.map(point => model.depth(stations, point)).sorted()[0]
     points = along.map(point => {
-      depth = model.depth(stations, point)
-      is_listed = depth == least or depth <= failures
       FaultPoint {
         point,
-        depth,
-        outages: if is_listed { model.smallest_outages(stations, point) } else { [] },
+        depth: model.depth(stations, point),
+        outages: model.listed_outages(stations, point, least, failures).sorted(),
       }
     })
 

@@ -56,6 +56,7 @@ test "each fault is reported with its depths and outages" with scenarios {
                                         or NE, NW
             2  3.5  2      1  at risk   SE
                                         or NE
+                                        or SW, NW
 
       Fault Coast: depth 0, outside
         Point  x  y  Depth  Standing  Exposed by losing
@@ -196,7 +197,8 @@ fn expected_fault(network: Network, along: [Finding]) -> List<Text> {
     if found.depth == 0 {
       row.add(" (already exposed)")
     } else if found.depth == worst.depth or found.standing != "safe" {
-      outages = model.smallest_outages(model.place_all(network.stations), model.place(found.cell))
+      (stations, point) = (model.place_all(network.stations), model.place(found.cell))
+      outages = model.listed_outages(stations, point, worst.depth, network.failures)
       row.add(
         " "
           + outages.map(outage => outage.map(index => station_name(index)).join(", ")).join("\nor ")

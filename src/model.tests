@@ -87,6 +87,17 @@ pub fn outages_within(stations: [Point], point: Point, limit: Int) -> List<List<
   by_size.flat_map(outages => outages.sorted())
 }
 
+// The outages that the report lists for a point, in their order.
+pub fn listed_outages(
+  stations: [Point],
+  point: Point,
+  fault_depth: Int,
+  failures: Int,
+) -> List<List<Size>> {
+  if depth(stations, point) <= failures { return outages_within(stations, point, failures) }
+  if depth(stations, point) == fault_depth { smallest_outages(stations, point) } else { [] }
+}
+
 // Every number up to 32 divides this. So on a grid of this scale, lines through cells only cross at
 // whole coordinates.
 pub const fine_scale = 144_403_552_893_600

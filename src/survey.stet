@@ -1,4 +1,4 @@
-// A point's depth, and the smallest outages that expose it.
+// A point's depth, and the outages that expose it.
 //
 // As a line turns about the point, the count on one side can only fall just after the line passes a
 // station. So the emptiest sides are among the half turns that start just past a station.
@@ -88,40 +88,14 @@ pub fn Survey.new(stations: [Point], point: Point) -> Survey {
   Survey { fan, depth, weak_starts }
 }
 
-// Lists every smallest outage that leaves the point outside the hull of the remaining stations. If
-// it's outside already, that's the outage in which nothing fails.
-pub fn Survey.smallest_outages(self) -> List<Outage> {
-  claim terms.are_smallest_outages(@fan.stations, @fan.center, result)
-
-  // If all the stations are at the point itself, any half turn holds them all.
-  proof half_turn_counts_side(@fan.stations, @fan.center, east)
-  outages: List<Outage> = if @weak_starts.is_empty() {
-    [outage_from(@fan, east)]
-  } else {
-    @weak_starts.map(start => outage_from(@fan, start))
-  }
-
-  prove every i in 0..outages.size {
-    every j in 0..i { outages[i] != outages[j] }
-  } by {
-    outages_differ(@fan, @weak_starts[j], @weak_starts[i], outages[j], outages[i])
-  }
-
-  prove every failed: List<Size> {
-    if terms.names_stations_once(@fan.stations, failed)
-        and terms.is_exposed(@fan.stations, failed, @fan.center) {
-      failed.size > @depth or outages.has(failed)
-    }
-  } by {
-    no_outage_is_missed(self, outages, failed)
-  }
-
-  outages
-}
-
 // Lists every outage of at most `limit` stations that exposes the point and has none to spare. If
 // the point is outside already, that's just the outage in which nothing fails.
 pub fn outages_within(stations: [Point], point: Point, limit: Size) -> List<Outage> {
+  claim terms.are_outages_within(stations, point, limit, result)
+  claim if limit == terms.depth(stations, point) {
+    terms.are_smallest_outages(stations, point, result)
+  }
+
   fan = Fan(stations, point)
 
   // If all the stations are at the point itself, any half turn holds them all.

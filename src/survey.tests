@@ -2,6 +2,10 @@ import ./model { Cell, Cells, at }
 
 const square = [at(0, 0), at(4, 0), at(4, 4), at(0, 4)]
 
+fn smallest_outages(stations: [Point], point: Point) -> List<Outage> {
+  outages_within(stations, point, Survey(stations, point).depth)
+}
+
 test "depth in and around a square" {
   expect Survey(square, at(2, 2)).depth == 2
   expect Survey(square, at(1, 2)).depth == 1
@@ -13,19 +17,19 @@ test "depth in and around a square" {
 test "stations in a line surround only what's between them on that line" {
   line = [at(0, 0), at(2, 2), at(4, 4), at(6, 6), at(8, 8)]
   expect Survey(line, at(4, 4)).depth == 3
-  expect Survey(line, at(3, 3)).smallest_outages() == [[0, 1]]
+  expect smallest_outages(line, at(3, 3)) == [[0, 1]]
   expect Survey(line, at(3, 4)).depth == 0
   expect Survey(line, at(9, 9)).depth == 0
 }
 
 test "stations at the point itself all have to fail" {
-  expect Survey([at(1, 1), at(1, 1)], at(1, 1)).smallest_outages() == [[0, 1]]
-  expect Survey([at(1, 1), at(5, 0), at(1, 1)], at(1, 1)).smallest_outages() == [[0, 2]]
+  expect smallest_outages([at(1, 1), at(1, 1)], at(1, 1)) == [[0, 1]]
+  expect smallest_outages([at(1, 1), at(5, 0), at(1, 1)], at(1, 1)) == [[0, 2]]
 }
 
 test "a point outside the hull needs no outage" {
-  expect Survey(square, at(9, 9)).smallest_outages() == [[]]
-  expect Survey([], at(9, 9)).smallest_outages() == [[]]
+  expect smallest_outages(square, at(9, 9)) == [[]]
+  expect smallest_outages([], at(9, 9)) == [[]]
 }
 
 test "one unit decides, at the largest coordinates" {
@@ -44,8 +48,7 @@ test "depth matches trying every line, at any scale" (cells: List<Cell>, cell: C
 
 test "outages match trying every set of stations against the hull" (cells: Cells, cell: Cell) {
   (stations, point) = (model.place_all(cells), model.place(cell))
-  expect Survey(stations, point).smallest_outages().sorted()
-    == model.smallest_outages(stations, point)
+  expect smallest_outages(stations, point).sorted() == model.smallest_outages(stations, point)
 }
 
 test "a larger outage is listed unless it has a station to spare" {

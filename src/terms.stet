@@ -98,6 +98,45 @@ pub spec fn are_smallest_outages(stations: [Point], point: Point, outages: [List
     }
 }
 
+pub spec fn includes(failed: [Size], outage: [Size]) -> Bool {
+  every index in outage { is_lost(failed, index) }
+}
+
+// Whether the point would be surrounded again if any one of these stations came back.
+pub spec fn has_none_to_spare(stations: [Point], failed: [Size], point: Point) -> Bool {
+  every back in failed {
+    not is_exposed(stations, failed.filter(lost => lost != back), point)
+  }
+}
+
+// Whether the outage takes at most `limit` stations, exposes the point, and has none to spare.
+pub spec fn is_outage_within(stations: [Point], point: Point, limit: Int, failed: [Size]) -> Bool {
+  names_stations_once(stations, failed)
+    and failed.size <= limit
+    and is_exposed(stations, failed, point)
+    and has_none_to_spare(stations, failed, point)
+}
+
+// Whether these are all such outages, each just once, and losing up to `limit` stations exposes the
+// point just when they include one of them.
+pub spec fn are_outages_within(
+  stations: [Point],
+  point: Point,
+  limit: Int,
+  outages: [List<Size>],
+) -> Bool {
+  outages.all_distinct(outage => outage)
+    and (every outage in outages { is_outage_within(stations, point, limit, outage) })
+    and (every failed: List<Size> {
+      if is_outage_within(stations, point, limit, failed) { outages.has(failed) }
+    })
+    and every failed: List<Size> {
+      if names_stations_once(stations, failed) and failed.size <= limit {
+        is_exposed(stations, failed, point) == any outage in outages { includes(failed, outage) }
+      }
+    }
+}
+
 // Any place on the ground, even between the plane's points, as a region's corner may be. It's at
 // (x / scale, y / scale), and only counts if the scale is positive.
 pub spec data Spot { x: Int, y: Int, scale: Int }

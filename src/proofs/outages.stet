@@ -198,42 +198,6 @@ proof fn outages_differ(fan: Fan, a: Offset, b: Offset, from_a: [Size], from_b: 
   prove a.half_turn_has(b) or b.half_turn_has(a)
 }
 
-proof fn no_outage_is_missed(survey: Survey, outages: [Outage], failed: [Size]) {
-  require terms.names_stations_once(survey.fan.stations, failed)
-  require terms.is_exposed(survey.fan.stations, failed, survey.fan.center)
-  require outages.size == max(survey.weak_starts.size, 1)
-  require every outage in outages {
-    outage.size == survey.depth and terms.names_stations_once(survey.fan.stations, outage)
-  }
-
-  require every i, start in survey.weak_starts {
-    is_half_turn(survey.fan.stations, outages[i], survey.fan.center, start)
-  }
-
-  claim failed.size > survey.depth or any outage in outages { outage == failed }
-
-  (stations, point) = (survey.fan.stations, survey.fan.center)
-  if failed.size > survey.depth { return }
-  if last_working(stations, failed, point, stations.size) is none {
-    same_outage(stations, outages[0], failed)
-    return
-  }
-
-  start = lost_start(stations, failed, point)
-  exposure_takes_half_turn(stations, failed, point)
-  outage_holds_half_turn(stations, failed, point, start)
-  if survey.weak_starts.find_where(weak => weak.has_angle_of(start)) is some(found) {
-    weak = survey.weak_starts[found]
-    prove every station in stations {
-      weak.half_turn_has(point.to(station)) == start.half_turn_has(point.to(station))
-    } by {
-      plane.same_angle_same_half_turn(weak, start, point.to(station))
-    }
-
-    same_outage(stations, outages[found], failed)
-  }
-}
-
 // An outage that takes in another, and is no larger, is that one.
 proof fn same_outage(stations: [Point], inner: [Size], outer: [Size]) {
   require terms.names_stations_once(stations, inner), terms.names_stations_once(stations, outer)
