@@ -42,9 +42,19 @@ pub fn Fan.count_half_turn(self, start: Offset) -> Int {
 // The spoke that's met first in the half turn that starts just past `start`, if that has any.
 pub fn Fan.first_in_half_turn(self, start: Offset) -> Offset? {
   require not start.is_zero()
+  claim if result is some(first) { @spokes.has(first) and start.half_turn_has(first) }
+  claim every spoke in @spokes {
+    if start.half_turn_has(spoke) { result is some(first) and first.cross(spoke) >= 0 }
+  }
 
   // After the last spoke, the turn goes on through east to the first.
   next = try (@spokes.get(@count_up_to(start)) else @spokes.first())
+  prove every spoke in @spokes {
+    if start.half_turn_has(spoke) { start.half_turn_has(next) and next.cross(spoke) >= 0 }
+  } by {
+    plane.next_angle_is_first(start, next, spoke)
+  }
+
   if start.half_turn_has(next) { next } else { none }
 }
 
@@ -54,6 +64,7 @@ pub fn Fan.count_at_center(self) -> Int { @stations.size - @spokes.size }
 fn Fan.count_up_to(self, direction: Offset) -> Int {
   require not direction.is_zero()
   claim result == @spokes.count(spoke => not direction.is_before(spoke))
+  claim every i, spoke in @spokes { direction.is_before(spoke) == (i >= result) }
 
   prove every i in 0..@spokes.size {
     every j in 0..i {

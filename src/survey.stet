@@ -7,7 +7,7 @@ import ./hull { lean }
 import ./plane { Offset, Point }
 import ./terms { Share, Side }
 
-part proofs/outages, proofs/survey
+part proofs/outages, proofs/spares, proofs/survey
 
 const east = Offset { x: 1, y: 0 }
 
@@ -117,11 +117,13 @@ pub fn outages_within(stations: [Point], point: Point, limit: Size) -> List<Outa
 // Whether the half turn that starts just past a spoke has a station to spare. It does if, as it
 // turns on, its first station leaves it before another one comes in.
 fn has_spare(fan: Fan, start: Offset) -> Bool {
-  require not start.is_zero()
+  proved require fan.spokes.has(start)
+  claim result == can_shrink(fan, start)
 
-  fan.first_in_half_turn(start) is some(leaving)
-    and fan.first_in_half_turn(start.opposite()) is some(entering)
-    and not leaving.half_turn_has(entering)
+  leaving = fan.first_in_half_turn(start) else return false
+  entering = fan.first_in_half_turn(start.opposite()) else panic("the start is in the other half")
+  proof first_spokes_decide(fan, start, leaving, entering)
+  not leaving.half_turn_has(entering)
 }
 
 fn outage_from(fan: Fan, start: Offset) -> Outage {

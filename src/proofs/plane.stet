@@ -43,3 +43,49 @@ pub proof fn angles_chain(a: Offset, b: Offset, c: Offset) {
   require not a.is_zero(), a.is_before(b), b.is_before(c)
   claim a.is_before(c)
 }
+
+// Going round from just past `start`, whatever comes no later than a spoke in its half turn is in
+// it too.
+pub proof fn next_angle_is_first(start: Offset, next: Offset, spoke: Offset) {
+  require not start.is_zero(), not next.is_zero(), not spoke.is_zero(), start.half_turn_has(spoke)
+  require if start.is_before(next) == start.is_before(spoke) {
+    not spoke.is_before(next)
+  } else {
+    start.is_before(next)
+  }
+
+  claim start.half_turn_has(next) and next.cross(spoke) >= 0
+}
+
+pub proof fn halves_part(start: Offset, spoke: Offset) {
+  require not start.is_zero(), not spoke.is_zero()
+  claim start.half_turn_has(spoke) != start.opposite().half_turn_has(spoke)
+}
+
+// Going round from `start`, a and then b are in its half turn, and c and then d in the other. So
+// the angle from b to c is part of the one from a to d.
+pub proof fn narrower_gap(start: Offset, a: Offset, b: Offset, c: Offset, d: Offset) {
+  require not a.is_zero(), not b.is_zero()
+  require start.half_turn_has(a), start.half_turn_has(b), a.cross(b) >= 0
+  require not start.half_turn_has(c), not start.half_turn_has(d), c.cross(d) >= 0
+  claim if a.half_turn_has(d) { b.half_turn_has(c) }
+
+  // Moving one end at a time keeps the search short.
+  if a.half_turn_has(d) {
+    gap_starts_later(start, a, b, d)
+    gap_ends_sooner(start, b, c, d)
+  }
+}
+
+proof fn gap_starts_later(start: Offset, a: Offset, b: Offset, d: Offset) {
+  require not a.is_zero(), not b.is_zero()
+  require start.half_turn_has(a), start.half_turn_has(b), a.cross(b) >= 0
+  require not start.half_turn_has(d), a.half_turn_has(d)
+  claim b.half_turn_has(d)
+}
+
+proof fn gap_ends_sooner(start: Offset, b: Offset, c: Offset, d: Offset) {
+  require not b.is_zero(), start.half_turn_has(b), b.half_turn_has(d)
+  require not start.half_turn_has(c), not start.half_turn_has(d), c.cross(d) >= 0
+  claim b.half_turn_has(c)
+}
