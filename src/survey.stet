@@ -97,21 +97,40 @@ pub fn outages_within(stations: [Point], point: Point, limit: Size) -> List<Outa
   }
 
   fan = Fan(stations, point)
+  starts = outage_starts(fan, limit)
+  outages = starts.map(start => outage_from(fan, start))
+  proof half_turns_are_outages(fan, limit, starts, outages)
+  proof outages_at_depth_are_smallest(stations, point, limit, outages)
+  outages
+}
+
+// Where each half turn starts that holds at most `limit` stations, and has none to spare.
+fn outage_starts(fan: Fan, limit: Size) -> List<Offset> {
+  claim are_outage_starts(fan, limit, result)
 
   // If all the stations are at the point itself, any half turn holds them all.
   if fan.spokes.is_empty() {
-    return if stations.size <= limit { [outage_from(fan, east)] } else { [] }
+    return if fan.count_half_turn(east) <= limit { [east] } else { [] }
   }
 
   var starts = List<Offset>()
-  for spoke in fan.spokes {
+  for done, spoke in fan.spokes {
+    invariant every start in starts { fan.spokes[..done].has(start) and is_lean(fan, limit, start) }
+    invariant starts.strictly_sorted((a, b) => a.is_before(b))
+    invariant every seen in fan.spokes[..done] {
+      if is_lean(fan, limit, seen) {
+        any start in starts { start.has_angle_of(seen) }
+      }
+    }
+
     is_repeat = starts.last() is some(previous) and previous.has_angle_of(spoke)
     if not is_repeat and fan.count_half_turn(spoke) <= limit and not has_spare(fan, spoke) {
+      proof new_angle_comes_last(starts, spoke)
       starts.push(spoke)
     }
   }
 
-  starts.map(start => outage_from(fan, start))
+  starts
 }
 
 // Whether the half turn that starts just past a spoke has a station to spare. It does if, as it
@@ -121,7 +140,7 @@ fn has_spare(fan: Fan, start: Offset) -> Bool {
   claim result == can_shrink(fan, start)
 
   leaving = fan.first_in_half_turn(start) else return false
-  entering = fan.first_in_half_turn(start.opposite()) else panic("the start is in the other half")
+  entering = fan.first_in_half_turn(start.opposite()) else panic("the start is one of the spokes")
   proof first_spokes_decide(fan, start, leaving, entering)
   not leaving.half_turn_has(entering)
 }

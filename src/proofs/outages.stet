@@ -1,5 +1,5 @@
 // An outage exposes a point only by taking every station in some half turn. So none that does is
-// smaller than the depth, and those of just that size are the emptiest half turns.
+// smaller than the depth, and those with no station to spare are half turns.
 part of survey
 
 spec fn is_working(stations: [Point], failed: [Size], index: Int) -> Bool {
@@ -206,4 +206,91 @@ proof fn same_outage(stations: [Point], inner: [Size], outer: [Size]) {
 
   pigeonhole(inner, index => index, outer)
   same_members_sorted(inner, outer, (a, b) => a < b)
+}
+
+proof fn more_losses_still_expose(stations: [Point], point: Point, failed: [Size], outage: [Size]) {
+  require terms.is_exposed(stations, outage, point), terms.includes(failed, outage)
+  claim terms.is_exposed(stations, failed, point)
+}
+
+// An outage with none to spare includes no other that exposes the point.
+proof fn outage_includes_only_itself(
+  stations: [Point],
+  point: Point,
+  outer: [Size],
+  inner: [Size],
+) {
+  require terms.names_stations_once(stations, inner), terms.names_stations_once(stations, outer)
+  require terms.has_none_to_spare(stations, outer, point), terms.includes(outer, inner)
+  require terms.is_exposed(stations, inner, point)
+  claim inner == outer
+
+  prove every back in outer { terms.is_lost(inner, back) } by {
+    if not terms.is_lost(inner, back) {
+      more_losses_still_expose(stations, point, outer.filter(lost => lost != back), inner)
+    }
+  }
+
+  same_members_sorted(inner, outer, (a, b) => a < b)
+}
+
+proof fn none_is_left_out(stations: [Point], point: Point, limit: Int, outages: [Outage]) {
+  require outages.all_distinct(outage => outage)
+  require every outage in outages { terms.is_outage_within(stations, point, limit, outage) }
+  require every failed: List<Size> {
+    if failed.size <= limit and terms.is_exposed(stations, failed, point) {
+      any outage in outages { terms.includes(failed, outage) }
+    }
+  }
+
+  claim terms.are_outages_within(stations, point, limit, outages)
+
+  prove every failed: List<Size> {
+    if terms.is_outage_within(stations, point, limit, failed) { outages.has(failed) }
+  } by {
+    if outages.find_where(outage => terms.includes(failed, outage)) is some(found) {
+      outage_includes_only_itself(stations, point, failed, outages[found])
+    }
+  }
+
+  prove every failed: List<Size> {
+    every outage in outages {
+      if terms.includes(failed, outage) { terms.is_exposed(stations, failed, point) }
+    }
+  } by {
+    more_losses_still_expose(stations, point, failed, outage)
+  }
+}
+
+proof fn outages_at_depth_are_smallest(
+  stations: [Point],
+  point: Point,
+  limit: Int,
+  outages: [Outage],
+) {
+  require stations.size <= Size.max_items()
+  require terms.are_outages_within(stations, point, limit, outages)
+  claim if limit == terms.depth(stations, point) {
+    terms.are_smallest_outages(stations, point, outages)
+  }
+
+  if limit != terms.depth(stations, point) { return }
+  terms.depth_exists(stations, point)
+  depth_counts_failures(stations, point, limit)
+  prove not outages.is_empty()
+  prove every outage in outages { outage.size == limit } by {
+    no_outage_is_below(stations, outage, point, limit)
+  }
+
+  prove every failed: List<Size> {
+    if terms.names_stations_once(stations, failed)
+        and terms.is_exposed(stations, failed, point)
+        and failed.size <= limit {
+      outages.has(failed)
+    }
+  } by {
+    if outages.find_where(outage => terms.includes(failed, outage)) is some(found) {
+      same_outage(stations, outages[found], failed)
+    }
+  }
 }
