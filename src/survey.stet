@@ -116,7 +116,6 @@ fn outage_starts(fan: Fan, limit: Size) -> List<Offset> {
   var starts = List<Offset>()
   for done, spoke in fan.spokes {
     invariant every start in starts { fan.spokes[..done].has(start) and is_lean(fan, limit, start) }
-    invariant starts.strictly_sorted((a, b) => a.is_before(b))
     invariant every seen in fan.spokes[..done] {
       if is_lean(fan, limit, seen) {
         any start in starts { start.has_angle_of(seen) }

@@ -257,8 +257,6 @@ proof fn none_is_left_out(stations: [Point], point: Point, limit: Int, outages: 
     every outage in outages {
       if terms.includes(failed, outage) { terms.is_exposed(stations, failed, point) }
     }
-  } by {
-    more_losses_still_expose(stations, point, failed, outage)
   }
 }
 
@@ -277,7 +275,6 @@ proof fn outages_at_depth_are_smallest(
   if limit != terms.depth(stations, point) { return }
   terms.depth_exists(stations, point)
   depth_counts_failures(stations, point, limit)
-  prove not outages.is_empty()
   prove every outage in outages { outage.size == limit } by {
     no_outage_is_below(stations, outage, point, limit)
   }

@@ -57,11 +57,6 @@ pub proof fn next_angle_is_first(start: Offset, next: Offset, spoke: Offset) {
   claim start.half_turn_has(next) and next.cross(spoke) >= 0
 }
 
-pub proof fn halves_part(start: Offset, spoke: Offset) {
-  require not start.is_zero(), not spoke.is_zero()
-  claim start.half_turn_has(spoke) != start.opposite().half_turn_has(spoke)
-}
-
 // Going round from `start`, a and then b are in its half turn, and c and then d in the other. So
 // the angle from b to c is part of the one from a to d.
 pub proof fn narrower_gap(start: Offset, a: Offset, b: Offset, c: Offset, d: Offset) {

@@ -26,8 +26,6 @@ proof fn first_spokes_decide(fan: Fan, start: Offset, leaving: Offset, entering:
 
   prove every spoke in fan.spokes {
     start.half_turn_has(spoke) != start.opposite().half_turn_has(spoke)
-  } by {
-    plane.halves_part(start, spoke)
   }
 
   if leaving.half_turn_has(entering) {
@@ -44,8 +42,6 @@ proof fn first_spokes_decide(fan: Fan, start: Offset, leaving: Offset, entering:
         plane.narrower_gap(start, leaving, leaving, entering, spoke)
       }
     }
-
-    prove is_inside(fan, leaving, start)
   }
 }
 
@@ -157,15 +153,12 @@ proof fn lean_half_turn_is_lost(
   }
 
   outage_holds_half_turn(fan.stations, failed, fan.center, from)
-  prove is_lean(fan, limit, from)
   if starts.first_where(start => start.has_angle_of(from)) is some(found) {
     prove every station in fan.stations {
       found.half_turn_has(fan.center.to(station)) == from.half_turn_has(fan.center.to(station))
     } by {
       plane.same_angle_same_half_turn(found, from, fan.center.to(station))
     }
-
-    prove loses_half_turn(fan.stations, failed, fan.center, found)
   }
 }
 
@@ -178,7 +171,6 @@ proof fn exposure_takes_lean_half_turn(fan: Fan, limit: Int, starts: [Offset], f
   if last_working(stations, failed, point, stations.size) is none {
     lean_half_turn_is_lost(fan, limit, starts, failed, fan.spokes.first() else east)
   } else {
-    spokes_are_stations(fan)
     exposure_takes_half_turn(stations, failed, point)
     lean_half_turn_is_lost(fan, limit, starts, failed, lost_start(stations, failed, point))
   }
