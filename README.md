@@ -38,16 +38,16 @@ On the map, hover over a marker or a region to see its details.
 
 The exit code is 0 whatever the report finds, 2 for a bad option or input, and 3 if the map or the report couldn't be written.
 
-On four cores, 2,000 stations with 10,000 fault points and 10,000 sites take about 7 seconds. Time and memory grow with about the square of the number of stations: 10,000 take half a minute and 1 GB.
+On four cores, 2,000 stations with 10,000 fault points and 10,000 sites take about 7 seconds. Time and memory grow with about the square of the number of stations: 10,000 take half a minute and 1 GB. With `--failures 20`, 2,000 stations and 10,000 fault points that are all at risk take up to 10 seconds. The report grows quickly with the failures, and is held in memory: if all 2,000 may fail, a typical point inside the network adds over 2 MB to it, and needs 11 MB.
 
 ## What's proved
 
 For every network, even when stations line up or share a position, in the terms that src/terms.stet defines:
 - **Depth** is exact. A point stays surrounded whenever fewer stations than its depth fail, and some outage of just that size exposes it.
-- **Outages.** Each one that's listed has as many stations as the depth, and leaves its point outside the hull of the rest. No smaller one does, none of that size is left out, and none is listed twice. Larger outages aren't listed.
+- **Outages.** Losing any stations, up to the given number, exposes a point that isn't safe just when they include all of some outage that's listed for it. Each of its outages is within that number, leaves the point outside the hull of the rest, has no station to spare and is listed once, and no such outage is left out. Where a safe point lists outages, they're just those that expose it with as many stations as its depth, each once, and no smaller one does. Within an outage, stations keep the file's order.
 - **Regions.** There's one for each depth that any ground has. Its corners, before they're rounded, enclose all the ground of that depth or more, and no other ground. Each is then rounded to the nearest 9 decimal places.
 - **The safe ground,** before that rounding, has every point that stays surrounded after the given number of failures, and no other. There's none only when no ground is deep enough.
-- **Faults.** Each row appears once, in order, in the one fault of its name, with its true depth. A fault's depth is that of its shallowest point. The points that are shallowest or aren't safe have their smallest outages listed, and the rest have none.
+- **Faults.** Each row appears once, in order, in the one fault of its name, with its true depth. A fault's depth is that of its shallowest point. The points that aren't safe have their outages listed, a safe fault's shallowest points have their smallest ones, and the rest have none.
 - **Standing.** A point's depth counts as safe just when no outage of the given size exposes it, and as outside just when it's exposed already.
 - **Sites.** Every site is ranked once, its worst depth is what the shallowest fault point would really have, and no site comes above one with a greater worst depth.
 
@@ -57,7 +57,7 @@ The proofs start at the places that were read from the files. They stop at the `
 
 - **Reading the files:** that no row is skipped and no coordinate is rounded.
 - **The regions' outlines:** that the corners go counterclockwise with none to spare, and the areas. Corners are compared with exact fractions in small networks, both on a grid and scattered. In larger networks that span the whole range of coordinates, the depth is measured on both sides of every edge.
-- **Order and ties:** the order of the faults, the order of sites that have the same worst depth, and the ranking's last two columns.
+- **Order and ties:** the order of the faults, the order of a point's outages, the order of sites that have the same worst depth, and the ranking's last two columns.
 - **The report.** For small generated networks, every line on faults and sites is compared with a plain model, and the safe ground's corners with the proved ones. The headline and the table of regions have only fixed examples.
 - **The map.** For small generated networks, it's read back by its own grid and legend: where each region, fault and marker is, the depth, standing or rank that it shows, which site is marked as best, and that nothing milder covers a fault point that isn't safe. Names are checked for overlaps, but that each is beside its own marker has only fixed examples.
 - **The command:** its options, its exit codes, and saving the map whole and never over an input.
