@@ -10,6 +10,9 @@ None.
 4. The region of depth k holds all the ground that stays surrounded after any k - 1 stations fail, and no other ground.
 5. Every new site is ranked once, and never below a site that leaves the worst fault point shallower.
 6. A coordinate is never rounded, and a row is never skipped: input that can't be taken exactly is refused.
+7. A plan for `--build N` has at most N sites, each once. Every figure shown for it is what the network would really have with those sites built.
+8. When the plan is called the best, no set of at most N sites leaves the worst fault point deeper, or as deep with fewer points at that depth.
+9. Raising N never gives a worse plan.
 
 ## Other rules
 - A station on a line counts on both of its sides. So a point on the hull's edge, or at a working station, is still surrounded, and a station at the point is in every one of its outages.
@@ -20,12 +23,15 @@ None.
 - A region includes its edge and the deeper regions inside it. One that has shrunk to a segment or a point is still reported and drawn.
 - Regions are worked out exactly, but their corners are printed to the nearest 9 decimal places, with no mark, so a printed corner can be just outside. Areas come from those corners, and have at least four significant digits.
 - A fault's depth is that of its shallowest point. Its rows needn't be next to each other, and its points are numbered from 1. Faults are reported in the order of their first rows.
-- Each site is judged alone, as the only new station. Sites with the same worst depth go by fewer fault points left at that depth, then more fault points deepened, then the order of the file.
+- In the ranking, each site is judged alone, as the only new station. Sites with the same worst depth go by fewer fault points left at that depth, then more fault points deepened, then the order of the file.
+- The plan's title gives N as it was asked for, without commas, even if there are fewer sites.
+- With the plan, a fault's points at risk don't include those that are outside.
 - Two stations, or two sites, may share a position but not a name, and are still separate. Case and invisible characters count in a name, and spaces around it don't. A name can't be blank or hold a control character.
 - In an outage, a name that has a comma or a quote is quoted as in CSV.
 - Columns may be in any order and any case, and other columns are ignored, whatever their headings. A file with no rows, or with a second name, x or y column, is refused, and so is an option that's given twice.
 - `#` doesn't start a comment.
 - A quoted cell may run over several lines, but the file is refused if that would hide a line with its own x and y, as ditto marks (") can.
 - The map is saved whole or not at all, before the report is printed, and never over an input. Nothing checks whether the report is sent to the map's own file.
-- Where markers overlap, fault points that are outside go on top, then those at risk, stations, sites and safe fault points.
+- Where markers overlap, fault points that are outside go on top, then those at risk, stations, sites and safe fault points. Among sites, the highlighted ones go on top, and a plan's earlier steps over its later ones.
+- With `--build`, the legend lists `Planned site` even if the plan is empty.
 - A crowded map draws every marker, but leaves off a name that has no room.
