@@ -1,0 +1,56 @@
+// What a network does for the fault points, in the figures that sets of new sites are judged by.
+import parallel
+import ./faults
+import ./plane { Point }
+import ./survey { Survey }
+
+// Each survey is as large as the network, so only this many are in memory at a time.
+const batch_size = 64
+
+pub data Outcome { worst_depth: Size, points_at_worst: Size, points_not_safe: Size }
+
+// The outcome for fault points of these depths.
+pub fn Outcome.new(depths: [Size], failures: Size) -> Outcome {
+  worst_depth = depths.min() else panic("there's at least one fault point")
+  Outcome {
+    worst_depth,
+    points_at_worst: depths.count(depth => depth == worst_depth),
+    points_not_safe: depths.count(depth => faults.standing(depth, failures) is not :safe),
+  }
+}
+
+// The better of two outcomes has the smaller key.
+pub fn Outcome.key(self) -> (Int, Int, Int) { (-@worst_depth, @points_at_worst, @points_not_safe) }
+
+// The outcome for two groups of fault points together.
+fn Outcome.joined(self, other: Outcome) -> Outcome {
+  worst_depth = min(@worst_depth, other.worst_depth)
+  var points_at_worst = 0
+  if @worst_depth == worst_depth { points_at_worst += @points_at_worst }
+  if other.worst_depth == worst_depth { points_at_worst += other.points_at_worst }
+  Outcome {
+    worst_depth,
+    points_at_worst,
+    points_not_safe: @points_not_safe + other.points_not_safe,
+  }
+}
+
+// For each site, the outcome if it alone were added to the stations.
+pub fn with_each_site(
+  stations: [Point],
+  fault_points: [Point],
+  sites: [Point],
+  failures: Size,
+) -> List<Outcome> {
+  require not fault_points.is_empty()
+
+  if fault_points.size > batch_size {
+    half = fault_points.size / 2
+    first = with_each_site(stations, fault_points[..half], sites, failures)
+    second = with_each_site(stations, fault_points[half..], sites, failures)
+    return List.filled_by(sites.size, site => first[site].joined(second[site]))
+  }
+
+  surveys = parallel.map(fault_points, point => Survey(stations, point))
+  parallel.map(sites, site => Outcome(surveys.map(survey => survey.depth_with(site)), failures))
+}
