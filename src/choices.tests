@@ -1,0 +1,29 @@
+import ./model { at }
+import ./plan_model { Case }
+
+const square = [at(0, 0), at(10, 0), at(10, 10), at(0, 10)]
+
+test "the best pair needn't have the best single site, so adding one at a time can miss it" {
+  (shelf, sites) = ([at(14, 1), at(14, 5), at(14, 9)], [at(16, 5), at(15, 20), at(15, -10)])
+  planner = Planner { stations: square, fault_points: shelf, sites, failures: 1 }
+  expect planner.best_set(1).sites == [0]
+  expect planner.best_set(2).sites == [1, 2]
+  expect planner.extended(planner.best_set(1), 2).sites == [0, 1]
+}
+
+fn expect_choice(case: Case, found: Choice, expected: [Size]) {
+  Outcome { worst_depth, points_at_worst, points_not_safe } = found.outcome
+  expect found.sites == expected
+  expect (worst_depth, points_at_worst, points_not_safe) == case.figures(expected)
+}
+
+test "the best set, and the sites added to it, match a plain planner's" (case: Case) {
+  (stations, sites) = (model.place_all(case.stations), model.place_all(case.sites))
+  fault_points = model.place_all(case.fault_points)
+  planner = Planner { stations, fault_points, sites, failures: case.failures }
+  for limit in 0..=sites.size + 1 {
+    best = planner.best_set(limit)
+    expect_choice(case, best, case.best_set(limit))
+    expect_choice(case, planner.extended(best, limit + 2), case.extended(best.sites, limit + 2))
+  }
+}
