@@ -27,14 +27,14 @@ pub fn Case.cost(self, set: [Size]) -> (Int, Int, Int, Int, List<Size>) {
 
 fn Case.all_sites(self) -> List<Size> { List.filled_by(@sites.size, site => Size(site)) }
 
-pub fn Case.best_set(self, limit: Int) -> List<Size> {
-  var best = List<Size>()
-  for mask in 0..(1 << @sites.size) {
-    set = @all_sites().filter(site => ((mask >> site) & 1) == 1)
-    if set.size <= limit and @cost(set) < @cost(best) { best = set }
-  }
+fn Case.sets(self, limit: Int) -> List<List<Size>> {
+  List
+    .filled_by(1 << @sites.size, mask => @all_sites().filter(site => ((mask >> site) & 1) == 1))
+    .filter(set => set.size <= limit)
+}
 
-  best
+pub fn Case.best_set(self, limit: Int) -> List<Size> {
+  @sets(limit).min_by(set => @cost(set)) else panic("there's always the empty set")
 }
 
 // The set with the best one of the other candidates at its end.
@@ -46,4 +46,15 @@ fn Case.with_best(self, set: [Size], candidates: [Size]) -> List<Size>? {
 pub fn Case.extended(self, set: [Size], limit: Int) -> List<Size> {
   larger = @with_best(set, @all_sites()) else return set
   if set.size < limit and @cost(larger) < @cost(set) { @extended(larger, limit) } else { set }
+}
+
+// The planned sites in their order of building, and whether every set was tried.
+pub fn Case.plan(self, limit: Int, budget: Int = 1_000_000) -> (List<Size>, Bool) {
+  var tried = limit
+  while @sets(tried).count(set => not set.is_empty()) > budget { tried -= 1 }
+  chosen = @extended(@best_set(tried), limit)
+
+  var order = List<Size>()
+  while @with_best(order, chosen) is some(longer) { order = longer }
+  (order, tried == limit)
 }
