@@ -4,6 +4,7 @@ import io
 import system
 import ./map
 import ./places { Names, Place }
+import ./plans { Limit }
 import ./report
 import ./study { Study }
 
@@ -14,8 +15,12 @@ data Options {
   faults: cli.File?,   // points along faults, each with its fault's name
   sites: cli.File?,    // possible sites for a new station, to rank by the faults
   failures: Size = 1,  // how many stations may fail at once
+  build: Limit?,       // plan up to this many new stations together, from the sites
   map: cli.File?,      // where to save the map, as SVG
-} where sites is none or faults is not none, "--sites needs --faults, which the sites are ranked by"
+}
+  where sites is none or faults is not none,
+    "--sites needs --faults, which the sites are ranked by",
+    build is none or sites is not none, "--build needs --sites, which the plan is chosen from"
 
 Options is cli.Cli { stations as "STATIONS", failures as "-k --failures" }
 
@@ -53,7 +58,7 @@ fn run(options: Options) {
   fault_rows = read_places(options.faults, :shared)
   sites = read_places(options.sites, :unique)
   refuse_to_overwrite_inputs(options)
-  study = Study(stations, fault_rows, sites, options.failures)
+  study = Study(stations, fault_rows, sites, options.failures, options.build)
   if options.map is some(file) { save_map(study, file) }
   io.with_stdout(add => add(report.write(study))) catch e {
     fail Failure.lost_output("the report is incomplete: {e.unquoted()}")

@@ -162,6 +162,20 @@ test "a bad command line is refused" with scenarios {
   })
 }
 
+test "--build needs sites, and a whole number of at least 1" with scenarios {
+  with_tool(() => {
+    without_sites = run_command("stations --faults faults --build 2")
+    expect without_sites is CommandResult { exit_code: 2, stdout: "", .. }
+    expect without_sites.stderr.contains("--build needs --sites")
+
+    for limit in ["0", "-1", "1.5", "many", "", "1 --build 1"] {
+      output = run_command("stations --faults faults --sites stations --build {limit}")
+      expect output is CommandResult { exit_code: 2, stdout: "", .. }
+      expect output.stderr.lines()[0].contains("--build")
+    }
+  })
+}
+
 test "a reader that goes away ends the tool with 141" with scenarios {
   with_tool(() => {
     process = start_command("stations")
@@ -177,6 +191,12 @@ fn write_places(file: Str, cells: [Cell], name: fn(Int) -> Text) {
   }
 
   write_file("{file}", text)
+}
+
+fn write_network(network: Network) {
+  write_places("stations", network.stations, station_name)
+  write_places("faults", network.fault_points, fault_name)
+  write_places("sites", network.sites, site_name)
 }
 
 // The report's sections, each as its lines, with one space between words.
@@ -237,9 +257,7 @@ fn expected_safe_corners(found: Study) -> List<Text> {
 test "from the files to the report and the map, a run matches a plain model" (network: Network)
     with scenarios {
   with_tool(() => {
-    write_places("stations", network.stations, station_name)
-    write_places("faults", network.fault_points, fault_name)
-    write_places("sites", network.sites, site_name)
+    write_network(network)
     output =
       run_command("stations --faults faults --sites sites -k {network.failures} --map out.svg")
     expect output is CommandResult { exit_code: 0, stderr: "", .. }
@@ -252,5 +270,59 @@ test "from the files to the report and the map, a run matches a plain model" (ne
           .map((_, along) => expected_fault(network, along))
         + [expected_ranking(network)]
     expect read_file("out.svg") == map.draw(network.study())
+  })
+}
+
+fn expected_steps(network: Network, order: [Size], limit: Int) -> List<Text> {
+  noun = if order.size == 1 { "station" } else { "stations" }
+  var lines: List<Text> = ["Plan: {order.size} new {noun}, the best of up to {limit}"]
+  if not order.is_empty() {
+    lines.push("Step Site x y Worst depth Points at worst Points not safe")
+  }
+
+  for index, rank in order {
+    choice = network.choices()[rank]
+    (x, y) = written(choice.cell)
+    (worst, at_worst, not_safe) = network.case().figures(order[..index + 1])
+    lines.push("{index + 1} {choice.site} {x} {y} {worst} {at_worst} {not_safe}")
+  }
+
+  lines
+}
+
+fn expected_planned_faults(network: Network, order: [Size]) -> List<Text> {
+  var by_fault = Map<Text, List<Int>>()
+  for row, depth in network.case().depths(order) {
+    by_fault.get_or_insert(fault_name(row), []).push(depth)
+  }
+
+  var lines: List<Text> = [
+    "Faults with the plan",
+    "Fault Depth today Depth Standing Points outside Points at risk",
+  ]
+  for fault, depths in by_fault {
+    today = network.findings().filter(found => found.fault == fault).map(found => found.depth)
+    outside = depths.count(depth => depth == 0)
+    at_risk = depths.count(depth => 0 < depth <= network.failures)
+    standing = if outside > 0 { "outside" } else if at_risk > 0 { "at risk" } else { "safe" }
+    lines.push("{fault} {today.sorted()[0]} {depths.sorted()[0]} {standing} {outside} {at_risk}")
+  }
+
+  lines
+}
+
+test "--build adds the plain planner's plan to the end of today's report" (network: Network)
+    with scenarios {
+  with_tool(() => {
+    write_network(network)
+    arguments = "stations --faults faults --sites sites -k {network.failures}"
+    limit = each(1, 2, 1000)
+    output = run_command("{arguments} --build {limit}")
+    expect output is CommandResult { exit_code: 0, stderr: "", .. }
+
+    (order, _) = network.case().plan(limit)
+    expect output.stdout.strip_prefix(run_command(arguments).stdout + "\n") is some(added)
+      and sections(added)
+        == [expected_steps(network, order, limit), expected_planned_faults(network, order)]
   })
 }

@@ -2,6 +2,8 @@
 import ./model { Cell, Cells }
 import ./places { Place }
 import ./plane { Point }
+import ./plan_model { Case }
+import ./plans { Limit }
 import ./study { Study }
 
 type Failures = Int where 0 <= it <= 3
@@ -29,12 +31,13 @@ pub fn site_name(index: Int) -> Text { "N{index}" }
 pub fn fault_name(row: Int) -> Text { ["Ridge", "Basin"][row % 2] }
 
 // What the program makes of these inputs.
-pub fn Network.study(self) -> Study {
+pub fn Network.study(self, build: Limit? = none) -> Study {
   Study(
     as_places(@stations, station_name),
     as_places(@fault_points, fault_name),
     as_places(@sites, site_name),
     @failures,
+    build,
   )
 }
 
@@ -67,6 +70,12 @@ pub fn Network.choices(self) -> List<Choice> {
       }
     })
     .sorted_by(choice => (-choice.worst, choice.at_worst, -choice.deepened))
+}
+
+// These inputs as the plain planner takes them.
+pub fn Network.case(self) -> Case {
+  sites = @choices().map(choice => choice.cell)
+  Case { stations: @stations, fault_points: @fault_points, sites, failures: @failures }
 }
 
 fn depth_among(stations: [Cell], cell: Cell) -> Int {

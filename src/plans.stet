@@ -8,8 +8,11 @@ import ./survey { Survey }
 // If there are no more sets of sites than this, the plan is exactly the best.
 pub const max_sets = 1_000_000
 
+// The most sites that a plan may have.
+pub type Limit = Int where it >= 1
+
 pub data Plan {
-  limit: Int,
+  limit: Limit,
   is_best: Bool,
   steps: List<Step>,
   faults: List<PlannedFault>,  // In the same order as today's.
@@ -19,9 +22,7 @@ pub data Plan {
 pub data PlannedFault { depth: Size, points_outside: Size, points_at_risk: Size }
 
 // Plans at most `limit` sites, by trying up to `budget` sets and then adding one site at a time.
-pub fn Plan.new(planner: Planner, today: [Fault], limit: Int, budget: Size = max_sets) -> Plan {
-  require limit >= 1
-
+pub fn Plan.new(planner: Planner, today: [Fault], limit: Limit, budget: Size = max_sets) -> Plan {
   most = min(limit, planner.sites.size)
   tried = min(most, largest_within(planner.sites.size, budget))
   best = planner.best_set(tried)

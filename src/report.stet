@@ -2,6 +2,7 @@
 import unicode { Align }
 import ./faults { Fault }
 import ./places { Place }
+import ./plans { Plan }
 import ./regions { Region }
 import ./study { Study }
 import ./survey { Outage }
@@ -15,6 +16,11 @@ pub fn write(study: Study) -> Text {
   ]
   for fault in study.faults { sections.push(fault_section(study, fault)) }
   if not study.sites.is_empty() { sections.push(ranking_section(study)) }
+  if study.plan is some(plan) {
+    sections.push(plan_section(study, plan))
+    sections.push(planned_faults_section(study, plan))
+  }
+
   sections.join("\n")
 }
 
@@ -102,6 +108,50 @@ fn ranking_section(study: Study) -> Text {
   points = depths.count(depth => depth == worst).with_noun("fault point", "fault points")
   title = "New sites (today the worst depth is {worst}, at {points})"
   section(title, rows, [:right, :left, :right, :right, :right, :right, :right])
+}
+
+fn plan_section(study: Study, plan: Plan) -> Text {
+  stations = plan.steps.size.with_noun("new station", "new stations")
+  verdict = if plan.is_best { "the best" } else { "perhaps not the best" }
+  title = "Plan: {stations}, {verdict} of up to {plan.limit}"
+  if plan.steps.is_empty() { return "{title}\n" }
+
+  var rows: List<List<Text>> = [
+    ["Step", "Site", "x", "y", "Worst depth", "Points at worst", "Points not safe"],
+  ]
+  for index, step in plan.steps {
+    site = study.sites[study.ranking[step.site].site]
+    rows.push([
+      "{index + 1}",
+      site.name,
+      units.write(site.point.x),
+      units.write(site.point.y),
+      "{step.outcome.worst_depth}",
+      "{step.outcome.points_at_worst}",
+      "{step.outcome.points_not_safe}",
+    ])
+  }
+
+  section(title, rows, [:right, :left, :right, :right, :right, :right, :right])
+}
+
+fn planned_faults_section(study: Study, plan: Plan) -> Text {
+  var rows: List<List<Text>> = [
+    ["Fault", "Depth today", "Depth", "Standing", "Points outside", "Points at risk"],
+  ]
+  for index, fault in study.faults {
+    planned = plan.faults[index]
+    rows.push([
+      fault.name,
+      "{fault.depth}",
+      "{planned.depth}",
+      faults.standing(planned.depth, study.failures).label,
+      "{planned.points_outside}",
+      "{planned.points_at_risk}",
+    ])
+  }
+
+  section("Faults with the plan", rows, [:left, :right, :right, :left, :right, :right])
 }
 
 fn section(title: Str, rows: [List<Text>], alignments: [Align]) -> Text {

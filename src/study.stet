@@ -1,7 +1,9 @@
 // All that a run finds out about a network.
+import ./choices { Planner }
 import ./faults { Fault }
 import ./places { Place, positions }
 import ./plane { Point }
+import ./plans { Limit, Plan }
 import ./ranking { Prospect }
 import ./regions { Region }
 import ./survey
@@ -15,11 +17,19 @@ pub type Study {
   pub readonly regions: List<Region>,
   pub readonly faults: List<Fault>,
   pub readonly ranking: List<Prospect>,
+  pub readonly plan: Plan?,  // It knows each site by its position in the ranking.
 }
   claim regions.are_regions(positions(@stations), @regions)
 
-pub fn Study.new(stations: [Place], fault_rows: [Place], sites: [Place], failures: Size) -> Study {
+pub fn Study.new(
+  stations: [Place],
+  fault_rows: [Place],
+  sites: [Place],
+  failures: Size,
+  build: Limit? = none,
+) -> Study {
   require sites.is_empty() or not fault_rows.is_empty()
+  require build is none or not sites.is_empty()
   claim result.stations == stations and result.sites == sites and result.failures == failures
   claim faults.are_faults_of(fault_rows, result.faults)
   claim every fault in result.faults { faults.is_assessed(positions(stations), fault, failures) }
@@ -30,18 +40,27 @@ pub fn Study.new(stations: [Place], fault_rows: [Place], sites: [Place], failure
     result.ranking,
   )
 
-  network = places.points(stations)
+  (network, fault_points) = (places.points(stations), places.points(fault_rows))
+  assessed = faults.assess(network, fault_rows, failures)
+  ranked: List<Prospect> = if sites.is_empty() {
+    []
+  } else {
+    ranking.rank(network, fault_points, places.points(sites))
+  }
+
+  plan = build.map(limit => {
+    best_first = ranked.map(prospect => sites[prospect.site].point)
+    Plan(Planner { stations: network, fault_points, sites: best_first, failures }, assessed, limit)
+  })
+
   Study {
     stations,
     sites,
     failures,
     regions: regions.nested(network),
-    faults: faults.assess(network, fault_rows, failures),
-    ranking: if sites.is_empty() {
-      []
-    } else {
-      ranking.rank(network, places.points(fault_rows), places.points(sites))
-    },
+    faults: assessed,
+    ranking: ranked,
+    plan,
   }
 }
 
