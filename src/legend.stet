@@ -25,8 +25,9 @@ pub fn draw(study: Study) -> List<Html> {
   }
 
   if not study.sites.is_empty() {
-    add_row(edit rows, "Best new site", at => shapes.site(at, is_best: true))
-    add_row(edit rows, "Other site", at => shapes.site(at, is_best: false))
+    meaning = if study.plan is none { "Best new site" } else { "Planned site" }
+    add_row(edit rows, meaning, at => shapes.site(at, is_highlighted: true))
+    add_row(edit rows, "Other site", at => shapes.site(at, is_highlighted: false))
   }
 
   rows + depth_scale(study.regions.size, F64(rows.size + 1) * row_height)

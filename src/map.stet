@@ -126,16 +126,43 @@ fn draw_fault_points(study: Study, view: Viewport, standing: Standing) -> List<H
   parts
 }
 
-// The best site is drawn last, so that no other covers it.
+// The planned sites, or else the best one, are highlighted and drawn last, so that no other site
+// covers them.
 fn draw_sites(study: Study, view: Viewport) -> List<Html> {
+  if study.sites.is_empty() { return [] }
+  highlighted: List<Size> = if study.plan is some(plan) {
+    plan.steps.map(step => step.site)
+  } else {
+    [0]
+  }
+
   var parts = List<Html>()
-  for index, prospect in reverse study.ranking {
-    site = study.sites[prospect.site]
-    tip = "{site.name}: rank {index + 1}, worst depth {prospect.worst_depth}"
-    parts.push(shapes.with_tip(tip, shapes.site(view.pixel(site.point), is_best: index == 0)))
+  for index in reverse 0..study.ranking.size {
+    if not highlighted.has(index) {
+      parts.push(draw_site(study, view, index, is_highlighted: false))
+    }
+  }
+
+  for step, index in reverse highlighted {
+    detail = if study.plan is none { "" } else { ", step {step + 1}" }
+    parts.push(draw_site(study, view, index, is_highlighted: true, detail))
   }
 
   parts
+}
+
+// Draws the site at this position in the ranking.
+fn draw_site(
+  study: Study,
+  view: Viewport,
+  index: Size,
+  is_highlighted: Bool,
+  detail: Str = "",
+) -> Html {
+  prospect = study.ranking[index]
+  site = study.sites[prospect.site]
+  tip = "{site.name}: rank {index + 1}, worst depth {prospect.worst_depth}{detail}"
+  shapes.with_tip(tip, shapes.site(view.pixel(site.point), is_highlighted))
 }
 
 fn draw_stations(study: Study, view: Viewport) -> List<Html> {

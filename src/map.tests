@@ -79,6 +79,33 @@ test "each site shows its rank, and only the first is marked as best, on top" (n
   }
 }
 
+test "just the planned sites are highlighted, with their steps, over the other sites" (
+  network: Network,
+) {
+  limit = each(1, 3)
+  image = Picture.read(draw(network.study(build: limit)))
+  (order, _) = network.case().plan(limit)
+  sites_from_top = image.map.filter(mark => mark.tip.contains(": rank ")).reversed()
+  for index, choice in network.choices() {
+    tip = "{choice.site}: rank {index + 1}, worst depth {choice.worst}"
+    if order.find(index) is some(step) {
+      image.expect_marker("{tip}, step {step + 1}", position(choice.cell), "Planned site")
+      expect sites_from_top[step].tip == "{tip}, step {step + 1}"
+    } else {
+      image.expect_marker(tip, position(choice.cell), "Other site")
+    }
+  }
+}
+
+test "a plan changes nothing on the map but the sites" (network: Network) {
+  today = Picture.read(draw(network.study())).map
+  planned = Picture.read(draw(network.study(build: 3))).map
+  expect planned.size == today.size
+  for index, mark in today {
+    if not mark.tip.contains(": rank ") { expect planned[index] == mark }
+  }
+}
+
 test "each region has its corners and its depth's color, and lies over the shallower ones" (
   network: Network,
 ) {

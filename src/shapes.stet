@@ -34,9 +34,9 @@ pub fn station(at: Pixel) -> Html {
   polygon(around(at, [(0.0, -8.0), (7.0, 4.0), (-7.0, 4.0)]), ink, "white")
 }
 
-pub fn site(at: Pixel, is_best: Bool) -> Html {
+pub fn site(at: Pixel, is_highlighted: Bool) -> Html {
   corners = around(at, [(0.0, -8.0), (8.0, 0.0), (0.0, 8.0), (-8.0, 0.0)])
-  polygon(corners, if is_best { "#8e3bbd" } else { "white" }, "#8e3bbd", 1.5)
+  polygon(corners, if is_highlighted { "#8e3bbd" } else { "white" }, "#8e3bbd", 1.5)
 }
 
 pub fn fault_point(at: Pixel, standing: Standing) -> Html {
