@@ -3,9 +3,12 @@
 // A point's depth is the least count of any half turn that starts just past a station. One more
 // station raises it by at most 1, so only the half turns that are nearly the emptiest can matter.
 import parallel
-import ./fan { Fan }
+import ./fan { Fan, half_turn_count }
 import ./plane { Offset, Point }
 import ./survey { Survey }
+import ./terms
+
+part proofs/forecast
 
 pub type Forecast {
   pub readonly stations: [Point],
@@ -17,6 +20,13 @@ pub type Forecast {
   counts_today: Frozen<List<List<Size>>>,
   weaknesses: List<Weakness>,
 }
+  claim @counts_today.size == @fault_points.size and @weaknesses.size == @fault_points.size
+  claim every i, point in @fault_points {
+    are_counts_past(@stations, point, @sites, @counts_today[i])
+  }
+  claim every i, weakness in @weaknesses {
+    weakness.point == @fault_points[i] and is_weakness(@stations + @built, @room, weakness)
+  }
 
 // A fault point, with the half turns that could be its emptiest before the room runs out.
 data Weakness { point: Point, depth: Size, half_turns: List<HalfTurn> }
@@ -28,6 +38,11 @@ pub fn Forecast.new(
   sites: [Point],
   room: Size,
 ) -> Forecast {
+  claim result.stations == stations
+    and result.fault_points == fault_points
+    and result.sites == sites
+  claim result.built.is_empty() and result.room == room
+
   counts = parallel.map(fault_points, point => counts_past(stations, point, sites))
   weaknesses = parallel.map(fault_points, point => Weakness(stations, point, room))
   Forecast {
@@ -42,72 +57,129 @@ pub fn Forecast.new(
 }
 
 fn counts_past(stations: [Point], point: Point, sites: [Point]) -> List<Size> {
+  claim are_counts_past(stations, point, sites, result)
+
   around = Fan(stations, point)
   sites.map(site => {
     if site == point { stations.size } else { around.count_half_turn(point.to(site)) }
   })
 }
 
-pub fn Forecast.depths(self) -> List<Size> { @weaknesses.map(weakness => weakness.depth) }
+pub fn Forecast.depths(self) -> List<Size> {
+  claim terms.are_depths(@stations + @built, @fault_points, result)
+
+  @weaknesses.map(weakness => weakness.depth)
+}
 
 // The depths if one more site were built. This is much quicker than `with_site`.
 pub fn Forecast.depths_with(self, site: Size) -> List<Size> {
   require site < @sites.size, @room > 0
+  claim terms.are_depths(@stations + @built + [@sites[site]], @fault_points, result)
 
   List.filled_by(@weaknesses.size, i => {
-    @weaknesses[i].depth_with(@sites[site], @counts_today[i][site], @built)
+    @weaknesses[i].depth_with(@stations, @built, @sites[site], @counts_today[i][site])
   })
 }
 
 // The forecast once a site is built, with room for so many more.
 pub fn Forecast.with_site(self, site: Size, room: Size) -> Forecast {
   require site < @sites.size, room < @room
+  claim result.stations == @stations
+    and result.fault_points == @fault_points
+    and result.sites == @sites
+  claim result.built == @built + [@sites[site]] and result.room == room
 
   weaknesses = List.filled_by(@weaknesses.size, i => {
-    @weaknesses[i].with_site(@sites[site], @counts_today[i][site], @built, room)
+    @weaknesses[i].with_site(@stations, @built, @sites[site], @counts_today[i][site], room)
   })
 
+  prove @stations + (@built + [@sites[site]]) == @stations + @built + [@sites[site]]
   Forecast { ..self, built: @built + [@sites[site]], room, weaknesses }
 }
 
 fn Weakness.new(stations: [Point], point: Point, room: Size) -> Weakness {
+  claim result.point == point and is_weakness(stations, room, result)
+
   today = Survey(stations, point)
-  half_turns = today.fan.spokes
-    .map(start => HalfTurn { start, count: today.fan.count_half_turn(start) })
-    .filter(turn => turn.count < today.depth + room)
+  var half_turns =
+    today.fan.spokes.map(start => HalfTurn { start, count: today.fan.count_half_turn(start) })
+  prove every i, spoke in today.fan.spokes { half_turns[i].start == spoke }
+  prove every station in stations { station == point or today.fan.spokes.has(point.to(station)) }
+  proof all_starts(stations, point, today.fan.spokes, half_turns)
+  keep_below(edit half_turns, today.depth + room)
   Weakness { point, depth: today.depth, half_turns }
 }
 
-fn Weakness.depth_with(self, site: Point, count_today: Size, built: [Point]) -> Size {
+fn keep_below(edit half_turns: List<HalfTurn>, limit: Int) {
+  claim every turn in half_turns { (old half_turns).has(turn) }
+  claim every turn in old half_turns { turn.count >= limit or has_start(half_turns, turn.start) }
+
+  half_turns.retain(turn => turn.count < limit)
+}
+
+fn Weakness.depth_with(
+  self,
+  stations: [Point],
+  built: [Point],
+  site: Point,
+  count_today: Size,
+) -> Size {
+  proved require is_weakness(stations + built, 1, self)
+  proved require is_count_past(stations, @point, site, count_today)
+  claim result == terms.depth(stations + built + [site], @point)
+
   spoke = @point.to(site)
-  if @half_turns.any(turn => turn.count == @depth and not turn.start.half_turn_has(spoke)) {
+  if @half_turns.first_where(turn => turn.count == @depth and not turn.start.half_turn_has(spoke))
+      is some(missed) {
+    proof survey.depth_stays(stations + built, @point, site, missed.start)
     return @depth
   }
 
   // The site also starts a half turn of its own, which it isn't in.
   may_be_emptiest = not spoke.is_zero() and count_today <= @depth
-  if may_be_emptiest and count_today + @count_past(spoke, built) == @depth { return @depth }
+  if may_be_emptiest and count_today + @count_past(spoke, built) == @depth {
+    proof survey.depth_stays(stations + built, @point, site, spoke)
+    return @depth
+  }
+
+  proof site_deepens(stations + built, self, site)
   @depth + 1
 }
 
 fn Weakness.with_site(
   self,
+  stations: [Point],
+  built: [Point],
   site: Point,
   count_today: Size,
-  built: [Point],
   room: Size,
 ) -> Weakness {
+  proved require is_weakness(stations + built, room + 1, self)
+  proved require is_count_past(stations, @point, site, count_today)
+  claim result.point == @point and is_weakness(stations + built + [site], room, result)
+
   spoke = @point.to(site)
-  depth = @depth_with(site, count_today, built)
+  depth = @depth_with(stations, built, site, count_today)
   var half_turns = @half_turns.map(turn => {
     HalfTurn { ..turn, count: turn.count + Int(turn.start.half_turn_has(spoke)) }
   })
 
+  prove every i, turn in @half_turns {
+    half_turns[i].start == turn.start
+      and half_turns[i].count == half_turn_count(stations + built + [site], @point, turn.start)
+  }
+
+  prove are_counted(stations + built + [site], @point, half_turns)
   if not spoke.is_zero() {
     half_turns.push(HalfTurn { start: spoke, count: count_today + @count_past(spoke, built) })
   }
 
-  half_turns.retain(turn => turn.count < depth + room)
+  prove are_counted(stations + built + [site], @point, half_turns)
+  prove every i, turn in @half_turns { half_turns[i].start == turn.start }
+  prove every turn in @half_turns { has_start(half_turns, turn.start) }
+  prove spoke.is_zero() or half_turns[@half_turns.size].start == spoke
+  proof starts_carry_over(stations + built, self, site, room, depth, half_turns)
+  keep_below(edit half_turns, depth + room)
   Weakness { point: @point, depth, half_turns }
 }
 

@@ -3,14 +3,34 @@ import parallel
 import ./faults
 import ./plane { Point }
 import ./survey { Survey }
+import ./terms { Figures }
+
+part proofs/outcomes
 
 // Each survey is as large as the network, so only this many are in memory at a time.
 const batch_size = 64
 
 pub data Outcome { worst_depth: Size, points_at_worst: Size, points_not_safe: Size }
 
+pub spec fn Outcome.figures(self) -> Figures {
+  Figures {
+    worst_depth: @worst_depth,
+    points_at_worst: @points_at_worst,
+    points_not_safe: @points_not_safe,
+  }
+}
+
+pub spec fn sums_up(depths: [Size], failures: Int, outcome: Outcome) -> Bool {
+  depths.has(outcome.worst_depth)
+    and (every depth in depths { depth >= outcome.worst_depth })
+    and outcome.points_at_worst == depths.count(depth => depth == outcome.worst_depth)
+    and outcome.points_not_safe == depths.count(depth => depth <= failures)
+}
+
 // The outcome for fault points of these depths.
 pub fn Outcome.new(depths: [Size], failures: Size) -> Outcome {
+  claim sums_up(depths, failures, result)
+
   worst_depth = depths.min() else panic("there's at least one fault point")
   Outcome {
     worst_depth,
@@ -43,14 +63,39 @@ pub fn with_each_site(
   failures: Size,
 ) -> List<Outcome> {
   require not fault_points.is_empty()
+  claim result.size == sites.size
+  claim every i, site in sites {
+    result[i].figures() == terms.figures(stations + [site], fault_points, failures)
+  }
 
   if fault_points.size > batch_size {
     half = fault_points.size / 2
     first = with_each_site(stations, fault_points[..half], sites, failures)
     second = with_each_site(stations, fault_points[half..], sites, failures)
-    return List.filled_by(sites.size, site => first[site].joined(second[site]))
+    return List.filled_by(sites.size, site => {
+      both = first[site].joined(second[site])
+      proof halves_join(
+        stations + [sites[site]],
+        fault_points,
+        half,
+        failures,
+        first[site],
+        second[site],
+        both,
+      )
+      both
+    })
   }
 
-  surveys = parallel.map(fault_points, point => Survey(stations, point))
-  parallel.map(sites, site => Outcome(surveys.map(survey => survey.depth_with(site)), failures))
+  surveys = parallel.filled_by(fault_points.size, i => Survey(stations, fault_points[i]))
+  prove every i, found in surveys {
+    found.fan.stations == stations and found.fan.center == fault_points[i]
+  }
+
+  parallel.map(sites, site => {
+    depths = surveys.map(survey => survey.depth_with(site))
+    outcome = Outcome(depths, failures)
+    proof depths_give_figures(stations + [site], fault_points, depths, failures, outcome)
+    outcome
+  })
 }

@@ -43,6 +43,39 @@ pub spec fn is_worst_depth(stations: [Point], points: [Point], worst: Int) -> Bo
     and any point in points { depth(stations, point) == worst }
 }
 
+pub spec fn worst_depth(stations: [Point], points: [Point]) -> Int {
+  opaque
+
+  claim points.is_empty() or is_worst_depth(stations, points, result)
+
+  last = points.last() else return stations.size
+  min(worst_depth(stations, points[..points.size - 1]), depth(stations, last))
+}
+
+// What a network does for the fault points.
+pub spec data Figures { worst_depth: Int, points_at_worst: Int, points_not_safe: Int }
+
+pub spec fn figures(stations: [Point], points: [Point], failures: Int) -> Figures {
+  opaque
+
+  worst = worst_depth(stations, points)
+  Figures {
+    worst_depth: worst,
+    points_at_worst: points.count(point => depth(stations, point) == worst),
+    points_not_safe: points.count(point => depth(stations, point) <= failures),
+  }
+}
+
+pub spec fn is_better(a: Figures, b: Figures) -> Bool {
+  if a.worst_depth != b.worst_depth { return a.worst_depth > b.worst_depth }
+  if a.points_at_worst != b.points_at_worst { return a.points_at_worst < b.points_at_worst }
+  a.points_not_safe < b.points_not_safe
+}
+
+pub spec fn are_depths(stations: [Point], points: [Point], depths: [Size]) -> Bool {
+  depths.size == points.size and every i, point in points { depths[i] == depth(stations, point) }
+}
+
 // Whether these are positions in the list of stations, in rising order and so with no repeats.
 pub spec fn names_stations_once(stations: [Point], failed: [Size]) -> Bool {
   every i, index in failed { index < stations.size and (i == 0 or failed[i - 1] < index) }

@@ -163,3 +163,39 @@ proof fn new_angle_comes_last(starts: [Offset], spoke: Offset) {
   require if starts.last() is some(last) { not last.has_angle_of(spoke) }
   claim (starts + [spoke]).strictly_sorted((a, b) => a.is_before(b))
 }
+
+pub proof fn no_half_turn_is_shallower(stations: [Point], point: Point, start: Offset) {
+  claim half_turn_count(stations, point, start) >= terms.depth(stations, point)
+
+  terms.depth_exists(stations, point)
+  half_turn_counts_side(stations, point, start)
+}
+
+// These two say what a site does to the depth, where there's no survey at hand.
+pub proof fn depth_stays(stations: [Point], point: Point, site: Point, start: Offset) {
+  require not start.is_zero(), not start.half_turn_has(point.to(site))
+  require half_turn_count(stations, point, start) == terms.depth(stations, point)
+  claim terms.depth(stations + [site], point) == terms.depth(stations, point)
+
+  terms.depth_exists(stations, point)
+  half_turn_counts_side(stations, point, start)
+  half_turn_counts_side(stations + [site], point, start)
+  prove terms.has_depth(stations + [site], point, terms.depth(stations, point))
+}
+
+pub proof fn depth_rises(stations: [Point], point: Point, site: Point) {
+  require every station in stations + [site] {
+    station == point
+      or half_turn_count(stations + [site], point, point.to(station)) > terms.depth(stations, point)
+  }
+
+  claim terms.depth(stations + [site], point) == terms.depth(stations, point) + 1
+
+  depth = terms.depth(stations, point) + 1
+  terms.depth_exists(stations, point)
+  prove every side: Side { terms.count_on(side, stations + [site], point) >= depth } by {
+    no_side_is_below(stations + [site], point, depth, side)
+  }
+
+  prove terms.has_depth(stations + [site], point, depth)
+}
