@@ -39,6 +39,16 @@ pub fn Study.new(
     positions(sites),
     result.ranking,
   )
+  claim result.plan?.limit == build
+  claim if result.plan is some(plan) {
+    any planner: Planner {
+      planner.stations == positions(stations)
+        and planner.fault_points == positions(fault_rows)
+        and planner.sites == result.ranking.map(prospect => sites[prospect.site].point)
+        and planner.failures == failures
+        and plans.is_true(planner, result.faults, plan)
+    }
+  }
 
   (network, fault_points) = (places.points(stations), places.points(fault_rows))
   assessed = faults.assess(network, fault_rows, failures)

@@ -170,3 +170,26 @@ pub proof fn region_has_ground(stations: [Point], corners: [Point], least: Int) 
   require are_region_corners(stations, corners, least)
   claim any spot: Spot { is_as_deep(stations, spot, least) }
 }
+
+proof fn depth_ignores_order(a: [Point], b: [Point], point: Point) {
+  require is_permutation(a, b)
+  claim depth(a, point) == depth(b, point)
+
+  depth_exists(a, point)
+  depth_exists(b, point)
+  prove every side: Side { count_on(side, a, point) == count_on(side, b, point) }
+}
+
+pub proof fn figures_ignore_order(a: [Point], b: [Point], points: [Point], failures: Int) {
+  require is_permutation(a, b), not points.is_empty()
+  claim figures(a, points, failures) == figures(b, points, failures)
+
+  prove every point in points { depth(a, point) == depth(b, point) } by {
+    depth_ignores_order(a, b, point)
+  }
+
+  prove worst_depth(a, points) == worst_depth(b, points)
+
+  unfold figures(a, points, failures)
+  unfold figures(b, points, failures)
+}
