@@ -95,8 +95,6 @@ pub fn Planner.best_step(self, built: [Size], candidates: [Size]) -> Step {
   steps = List.filled_by(candidates.size, i => Step { site: candidates[i], outcome: found[i] })
   prove every i, site in candidates {
     steps[i].site == site and steps[i].outcome.figures() == @figures(built + [site])
-  } by {
-    one_more_site(self, built, site)
   }
 
   steps.min_by(step => (step.outcome.key(), step.site)) else panic("there's a candidate")
@@ -139,7 +137,6 @@ pub fn Planner.best_set(self, limit: Size) -> Choice {
   // A forecast has a count for every site at every point, and here there may be very many sites.
   depths = parallel.map(@fault_points, point => Survey(@stations, point).depth)
   proof one_step_is_best(self, limit)
-  prove @stations + @positions([]) == @stations
   @extended(@choice([], depths), limit)
 }
 
@@ -164,10 +161,6 @@ fn Planner.best_superset(self, built: [Size], ahead: Forecast) -> Choice {
     proof sites_run_out(self, built + [site], built.size + 1 + room, built.size + ahead.room, best)
     best
   })
-
-  prove every i in 0..found.size {
-    is_best_from(self, built + [Size(first + i)], built.size + ahead.room, found[i])
-  }
 
   found.push(@choice(built, ahead.depths()))
   chosen = found.min_by(choice => (choice.outcome.key(), choice.sites.size, choice.sites[..]))

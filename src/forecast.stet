@@ -93,7 +93,6 @@ pub fn Forecast.with_site(self, site: Size, room: Size) -> Forecast {
     @weaknesses[i].with_site(@stations, @built, @sites[site], @counts_today[i][site], room)
   })
 
-  prove @stations + (@built + [@sites[site]]) == @stations + @built + [@sites[site]]
   Forecast { ..self, built: @built + [@sites[site]], room, weaknesses }
 }
 

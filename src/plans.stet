@@ -6,8 +6,6 @@ import ./plane { Point }
 import ./survey { Survey }
 import ./terms
 
-part proofs/plans
-
 // If there are no more sets of sites than this, the plan is exactly the best.
 pub const max_sets = 1_000_000
 
@@ -78,6 +76,8 @@ pub proof fn higher_limit_is_no_worse(
 // Plans at most `limit` sites, by trying up to `budget` sets and then adding one site at a time.
 pub fn Plan.new(planner: Planner, today: [Fault], limit: Limit, budget: Size = max_sets) -> Plan {
   claim result.limit == limit and is_true(planner, today, result)
+
+  // This is what lets the plans for two limits be compared.
   claim planner.ties(
     sites_of(result.steps),
     planner.grown(
@@ -124,11 +124,8 @@ fn building_order(planner: Planner, sites: [Size]) -> List<Step> {
   var steps = List<Step>(), remaining = copy sites
   while not remaining.is_empty() {
     invariant is_permutation(sites_of(steps) + remaining, sites)
-    invariant planner.is_set(remaining) and every step in steps { step.site < planner.sites.size }
-    invariant have_true_figures(planner, steps)
 
     next = planner.best_step(steps.map(step => step.site), remaining)
-    proof step_is_added(planner, steps, next)
     steps.push(next)
     _ = remaining.remove(remaining.find(next.site) else panic("the step is one of the candidates"))
   }

@@ -40,7 +40,6 @@ pub proof fn order_is_ignored(planner: Planner, a: [Size], b: [Size]) {
   require is_permutation(a, b)
   claim planner.ties(a, b)
 
-  permutation_map(a, b, site => planner.sites.get(site) else Point { x: 0, y: 0 })
   terms.figures_ignore_order(
     planner.stations + planner.positions(a),
     planner.stations + planner.positions(b),
@@ -52,10 +51,6 @@ pub proof fn order_is_ignored(planner: Planner, a: [Size], b: [Size]) {
 proof fn only_set_is_best(planner: Planner, choice: Choice) {
   require planner.is_choice(choice)
   claim is_best_from(planner, choice.sites, choice.sites.size, choice)
-
-  prove every set: List<Size> {
-    if choice.sites.is_prefix_of(set) and set.size <= choice.sites.size { set == choice.sites }
-  }
 }
 
 proof fn rises_by_steps(planner: Planner, set: [Size], from: Int, to: Int) {
@@ -109,7 +104,6 @@ proof fn best_of_branches(
     }
   }
 
-  prove planner.is_choice(chosen) and chosen.sites.size <= limit
   prove every other in found { not planner.beats(other.sites, chosen.sites) }
   prove every set: List<Size> {
     if is_rising(planner, set) and built.is_prefix_of(set) and set.size <= limit {
@@ -123,7 +117,6 @@ proof fn best_of_branches(
       prove 0 <= branch < found.size - 1
       prove (built + [Size(first + branch)]).is_prefix_of(set)
       unfold is_best_from(planner, built + [Size(first + branch)], limit, found[branch])
-      prove not planner.beats(set, found[branch].sites)
     }
   }
 }
@@ -138,9 +131,7 @@ proof fn rising_sets_are_enough(planner: Planner, best: Choice, limit: Int) {
   } by {
     rising = set.sorted()
     order_is_ignored(planner, rising, set)
-    permutation_distinct(rising, set, site => site)
     prove is_rising(planner, rising)
-    prove not planner.beats(rising, best.sites)
   }
 }
 
@@ -151,8 +142,6 @@ proof fn nothing_is_next(planner: Planner, set: [Size], limit: Int) {
   }
 
   claim planner.grown(set, limit) == set
-
-  prove every site in 0..planner.sites.size { not planner.is_next(set, site) }
 }
 
 proof fn best_step_decides(planner: Planner, set: [Size], best: Size, limit: Int) {
@@ -169,13 +158,8 @@ proof fn best_step_decides(planner: Planner, set: [Size], best: Size, limit: Int
     }
 
   if terms.is_better(planner.figures(set + [best]), planner.figures(set)) {
-    prove planner.is_next(set, best)
-    prove every site in 0..planner.sites.size { site == best or not planner.is_next(set, site) }
     prove range_list(0, planner.sites.size)[best] == best
     prove range_list(0, planner.sites.size).find_where(site => planner.is_next(set, site)) == best
-    unfold planner.grown(set, limit)
-  } else {
-    nothing_is_next(planner, set, limit)
   }
 }
 
@@ -193,7 +177,6 @@ pub proof fn growing_helps(planner: Planner, set: [Size], fewer: Int, more: Int)
   if set.size < more
       and range_list(0, planner.sites.size).find_where(site => planner.is_next(set, site))
         is some(next) {
-    prove terms.is_better(planner.figures(set + [Size(next)]), planner.figures(set))
     growing_helps(planner, set + [Size(next)], fewer, more)
   }
 }
@@ -218,11 +201,8 @@ proof fn one_step_is_best(planner: Planner, limit: Size) {
   prove every set: List<Size> {
     if planner.is_set(set) and set.size <= limit { not planner.beats(set, chosen) }
   } by {
-    if set.is_empty() {
-      prove set == []
-    } else {
+    if not set.is_empty() {
       best = best_alone(planner, planner.sites.size)
-      prove set == set[..0] + [set[0]]
       prove not planner.goes_before([], set[0], best)
       best_step_decides(planner, [], best, limit)
     }

@@ -9,11 +9,6 @@ pub proof fn depths_give_figures(
 ) {
   require terms.are_depths(stations, points, depths), sums_up(depths, failures, outcome)
   claim outcome.figures() == terms.figures(stations, points, failures)
-
-  prove outcome.worst_depth == terms.worst_depth(stations, points)
-  prove depths == points.map(point => terms.depth(stations, point))
-
-  unfold terms.figures(stations, points, failures)
 }
 
 proof fn halves_join(

@@ -178,7 +178,6 @@ pub proof fn depth_stays(stations: [Point], point: Point, site: Point, start: Of
   claim terms.depth(stations + [site], point) == terms.depth(stations, point)
 
   terms.depth_exists(stations, point)
-  half_turn_counts_side(stations, point, start)
   half_turn_counts_side(stations + [site], point, start)
   prove terms.has_depth(stations + [site], point, terms.depth(stations, point))
 }

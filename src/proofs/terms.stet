@@ -177,7 +177,6 @@ proof fn depth_ignores_order(a: [Point], b: [Point], point: Point) {
 
   depth_exists(a, point)
   depth_exists(b, point)
-  prove every side: Side { count_on(side, a, point) == count_on(side, b, point) }
 }
 
 pub proof fn figures_ignore_order(a: [Point], b: [Point], points: [Point], failures: Int) {
@@ -187,9 +186,4 @@ pub proof fn figures_ignore_order(a: [Point], b: [Point], points: [Point], failu
   prove every point in points { depth(a, point) == depth(b, point) } by {
     depth_ignores_order(a, b, point)
   }
-
-  prove worst_depth(a, points) == worst_depth(b, points)
-
-  unfold figures(a, points, failures)
-  unfold figures(b, points, failures)
 }
