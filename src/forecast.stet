@@ -16,13 +16,15 @@ pub type Forecast {
   pub readonly sites: [Point],
   pub readonly built: List<Point>,
   pub readonly room: Size,  // How many more sites may be built.
-  // For each fault point, how many of today's stations are in the half turn just past each site.
+  // How many of today's stations are in the half turn just past each site, at each fault point.
   counts_today: Frozen<List<List<Size>>>,
   weaknesses: List<Weakness>,
 }
-  claim @counts_today.size == @fault_points.size and @weaknesses.size == @fault_points.size
-  claim every i, point in @fault_points {
-    are_counts_past(@stations, point, @sites, @counts_today[i])
+  claim @counts_today.size == @sites.size and @weaknesses.size == @fault_points.size
+  claim every site, counts in @counts_today {
+    counts.size == @fault_points.size and every i, point in @fault_points {
+      is_count_past(@stations, point, @sites[site], counts[i])
+    }
   }
   claim every i, weakness in @weaknesses {
     weakness.point == @fault_points[i] and is_weakness(@stations + @built, @room, weakness)
@@ -43,7 +45,9 @@ pub fn Forecast.new(
     and result.sites == sites
   claim result.built.is_empty() and result.room == room
 
-  counts = parallel.map(fault_points, point => counts_past(stations, point, sites))
+  // The counts are found by point, but read many times over by site.
+  by_point = parallel.map(fault_points, point => counts_past(stations, point, sites))
+  counts = parallel.filled_by(sites.size, site => by_point.map(row => row[site]))
   weaknesses = parallel.map(fault_points, point => Weakness(stations, point, room))
   Forecast {
     stations,
@@ -77,7 +81,7 @@ pub fn Forecast.depths_with(self, site: Size) -> List<Size> {
   claim terms.are_depths(@stations + @built + [@sites[site]], @fault_points, result)
 
   List.filled_by(@weaknesses.size, i => {
-    @weaknesses[i].depth_with(@stations, @built, @sites[site], @counts_today[i][site])
+    @weaknesses[i].depth_with(@stations, @built, @sites[site], @counts_today[site][i])
   })
 }
 
@@ -90,7 +94,7 @@ pub fn Forecast.with_site(self, site: Size, room: Size) -> Forecast {
   claim result.built == @built + [@sites[site]] and result.room == room
 
   weaknesses = List.filled_by(@weaknesses.size, i => {
-    @weaknesses[i].with_site(@stations, @built, @sites[site], @counts_today[i][site], room)
+    @weaknesses[i].with_site(@stations, @built, @sites[site], @counts_today[site][i], room)
   })
 
   Forecast { ..self, built: @built + [@sites[site]], room, weaknesses }
