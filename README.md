@@ -1,6 +1,6 @@
 # Seismic Network Surround Map
 
-`surround` maps the ground that stays surrounded by stations when some of them fail, names the outages that would expose each fault, and ranks sites for a new station.
+`surround` maps the ground that stays surrounded by stations when some of them fail, names the outages that would expose each fault, ranks sites for a new station, and plans several together.
 
 A point's **depth** is the fewest stations on one side of any line through it, counting those on the line. A point of depth 3 stays in the hull of the working stations whichever two fail, and some three would leave it outside.
 
@@ -10,7 +10,7 @@ A point's **depth** is the fewest stations on one side of any line through it, c
     out/surround example/stations.csv --faults example/faults.csv --sites example/sites.csv \
       --failures 2 --map out/map.svg
 
-Only the stations are required, though `--sites` needs `--faults`. `--failures` (or `-k`) is 1 by default.
+Only the stations are required, though `--sites` needs `--faults`, and `--build` needs `--sites`. `--failures` (or `-k`) is 1 by default.
 
 Each input is a CSV file with the columns `name`, `x` and `y`. A fault has a row for each of its points, in order along it, all with its name. Coordinates are on a flat map, in any one unit, such as UTM meters. They run from -1e9 to 1e9, with up to 9 decimal places. Project longitudes and latitudes first: the program would take them as flat, which is badly wrong across the 180th meridian.
 
@@ -40,6 +40,35 @@ The exit code is 0 whatever the report finds, 2 for a bad option or input, and 3
 
 On four cores, 2,000 stations with 10,000 fault points and 10,000 sites take about 7 seconds. Time and memory grow with about the square of the number of stations: 10,000 take half a minute and 1 GB. With `--failures 20`, 2,000 stations and 10,000 fault points that are all at risk take up to 10 seconds. The report grows quickly with the failures, and is held in memory: if all 2,000 may fail, a typical point inside the network adds over 2 MB to it, and needs 11 MB.
 
+## Planning several stations
+
+`--build N` plans at most N of the sites together, and perhaps none. With `--failures 2 --build 3`, the example's report goes on:
+
+    Plan: 3 new stations, the best of up to 3
+      Step  Site          x   y  Worst depth  Points at worst  Points not safe
+         1  Lighthouse  128  46            1                3                7
+         2  Quarry       -5  70            1                1                7
+         3  Island      135  10            1                1                5
+
+    Faults with the plan
+      Fault  Depth today  Depth  Standing  Points outside  Points at risk
+      Basin            2      2  at risk                0               1
+      Ridge            1      2  at risk                0               3
+      Coast            0      1  at risk                0               1
+
+One set of sites is better than another by, in order:
+1. a greater worst depth among the fault points;
+2. fewer fault points at that depth;
+3. fewer fault points that aren't safe;
+4. fewer sites;
+5. its best-ranked site standing higher in today's ranking, then its second best, and so on.
+
+The steps are the order of building. Each is the remaining planned site that makes the best set with those before it, and its figures include them. New stations can fail like any other. The map highlights the planned sites in place of the best one, and their hover details add their step. All else in the report and the map describes today's network.
+
+**The limit.** The plan is exactly the best if there are at most 1,000,000 sets of 1 to N sites. That covers any N with up to 19 sites, 5 of 42, 4 of 70, 3 of 181 or 2 of 1,413. Past the limit, it starts from the best set for the largest number within it, and keeps adding the best one site until it has N or no one site makes it better. Its title then ends `perhaps not the best of up to N`.
+
+On four cores, `--build 10` takes about 2 seconds with 120 stations, 1,000 fault points and 60 sites, or 15 if they all lie on one line. With 2,000 stations, 10,000 fault points and 10,000 sites, `--build 5` takes 20 to 45 seconds. The time grows with the fault points times the sets that are tried, so fewer sites can take longer: `--build 20` tries nearly a million sets of 20 sites, which takes about 17 seconds for each 1,000 fault points.
+
 ## What's proved
 
 For every network, even when stations line up or share a position, in the terms that src/terms.stet defines:
@@ -50,6 +79,8 @@ For every network, even when stations line up or share a position, in the terms 
 - **Faults.** Each row appears once, in order, in the one fault of its name, with its true depth. A fault's depth is that of its shallowest point. The points that aren't safe have their outages listed, a safe fault's shallowest points have their smallest ones, and the rest have none.
 - **Standing.** A point's depth counts as safe just when no outage of the given size exposes it, and as outside just when it's exposed already.
 - **Sites.** Every site is ranked once, its worst depth is what the shallowest fault point would really have, and no site comes above one with a greater worst depth.
+- **The plan** has at most N sites, each once. Each step's figures are what the network would really have with the steps so far built, and each fault's depth and counts are what it would have with them all.
+- **The best plan.** When a plan is called the best, no set of at most N sites is better by the first four rules above. By those rules, raising N never gives a worse plan, even past the limit.
 
 The proofs start at the places that were read from the files. They stop at the `Study` in src/study.stet, which the report and the map are written from. They're about the answers that the program gives: that it always gives one, and doesn't crash, is only tested. They rely on Stet's own libraries, such as those for sorting, big numbers and parallel work.
 
@@ -58,6 +89,7 @@ The proofs start at the places that were read from the files. They stop at the `
 - **Reading the files:** that no row is skipped and no coordinate is rounded.
 - **The regions' outlines:** that the corners go counterclockwise with none to spare, and the areas. Corners are compared with exact fractions in small networks, both on a grid and scattered. In larger networks that span the whole range of coordinates, the depth is measured on both sides of every edge.
 - **Order and ties:** the order of the faults, the order of a point's outages, the order of sites that have the same worst depth, and the ranking's last two columns.
-- **The report.** For small generated networks, every line on faults and sites is compared with a plain model, and the safe ground's corners with the proved ones. The headline and the table of regions have only fixed examples.
-- **The map.** For small generated networks, it's read back by its own grid and legend: where each region, fault and marker is, the depth, standing or rank that it shows, which site is marked as best, and that nothing milder covers a fault point that isn't safe. Names are checked for overlaps, but that each is beside its own marker has only fixed examples.
+- **The rest of the plan:** that it's called the best just when it's within the limit, which sites it has past the limit, the fifth rule, and the order of its steps. These are compared with a plain planner under smaller limits, and the limit of 1,000,000 has fixed examples.
+- **The report.** For small generated networks, every line on faults, sites and the plan is compared with a plain model, and the safe ground's corners with the proved ones. The headline and the table of regions have only fixed examples.
+- **The map.** For small generated networks, it's read back by its own grid and legend: where each region, fault and marker is, the depth, standing or rank that it shows, which sites are marked as best or planned, their steps, that no other site covers them, and that nothing milder covers a fault point that isn't safe. Names are checked for overlaps, but that each is beside its own marker has only fixed examples.
 - **The command:** its options, its exit codes, and saving the map whole and never over an input.
