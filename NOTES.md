@@ -1,7 +1,7 @@
 # Notes
 
 ## Open questions about the spec
-None.
+**Should neighbors with the same depth but different outages be one stretch?** The ticket for `--stretches` joins neighbors by their depth alone, and prints the outages once. But the example's Coast has two such points: with `--failures 2`, losing ELK exposes only the second, and losing BRK and CDR only the first. Any one list for both would name an outage that doesn't expose a point (rule 2), or leave out one that does (rule 3). So a stretch also ends where the listed outages change. The alternative is one stretch that says which of its points each outage exposes.
 
 ## Rules that must always hold
 1. A point's depth is exactly the fewest stations on one side of any line through it, even when stations line up or share a position.
@@ -13,6 +13,8 @@ None.
 7. A plan for `--build N` has at most N sites, each once. Every figure shown for it is what the network would really have with those sites built.
 8. When the plan is called the best, no set of at most N sites leaves the worst fault point deeper, or as deep with fewer points at that depth.
 9. Raising N never gives a worse plan.
+10. With `--stretches`, every point of a fault is in just one stretch, in order, and has the depth and standing shown for that stretch. Rules 2 and 3 hold for each of its points, with the outages shown for the stretch.
+11. `--stretches` changes only the faults' tables of points.
 
 ## Other rules
 - A station on a line counts on both of its sides. So a point on the hull's edge, or at a working station, is still surrounded, and a station at the point is in every one of its outages.
