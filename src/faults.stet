@@ -9,7 +9,8 @@ import ./terms
 pub data Fault { name: Text, depth: Size, points: List<FaultPoint> }
 
 // Outages are only listed at a fault's shallowest points, and at those that aren't safe. Those of
-// the other points can run to half of the network, and would bury the ones that matter.
+// the other points can run to half of the network, and would bury the ones that matter. They're
+// in the report's order, so two points with the same outages have equal lists.
 pub data FaultPoint { point: Point, depth: Size, outages: List<Outage> }
 
 pub table Standing | label: Str {
@@ -85,6 +86,7 @@ fn assess_one(stations: [Point], name: Str, along: [Point], failures: Size) -> F
   for edit found in points {
     if found.depth <= limit {
       found.outages = survey.outages_within(stations, found.point, limit)
+      found.outages.sort_by(outage => (outage.size, outage[..]))
     }
   }
 

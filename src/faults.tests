@@ -19,8 +19,7 @@ test "outages are listed at the shallowest points, and wherever the failures are
 
 test "a point at risk lists larger outages too, once the failures are enough for them" {
   expect assess(line, [row("a", 1)], 5)[0].points[0].outages == [[0, 1]]
-  expect assess(line, [row("a", 1)], 6)[0].points[0].outages.sorted()
-    == [[0, 1], [1, 2, 3, 4, 5, 6]]
+  expect assess(line, [row("a", 1)], 6)[0].points[0].outages == [[0, 1], [1, 2, 3, 4, 5, 6]]
 }
 
 test "a point is safe only if it's deeper than the number of failures" {
@@ -47,17 +46,12 @@ test "faults match a plain model, in the order of their first rows" (
       FaultPoint {
         point,
         depth: model.depth(stations, point),
-        outages: model.listed_outages(stations, point, least, failures).sorted(),
+        outages: model.listed_outages(stations, point, least, failures),
       }
     })
 
     expected.push(Fault { name, depth: least, points })
   }
 
-  var found = assess(stations, rows, failures)
-  for edit fault in found {
-    for edit along in fault.points { along.outages.sort() }
-  }
-
-  expect found == expected
+  expect assess(stations, rows, failures) == expected
 }

@@ -56,9 +56,7 @@ fn safe_ground_section(study: Study) -> Text {
 fn fault_section(study: Study, fault: Fault) -> Text {
   var rows: List<List<Text>> = [["Point", "x", "y", "Depth", "Standing", "Exposed by losing"]]
   for index, along in fault.points {
-    outages = along.outages
-      .sorted_by(outage => (outage.size, outage[..]))
-      .map(outage => outage_names(study.stations, outage))
+    outages = along.outages.map(outage => outage_names(study.stations, outage))
     rows.push(
       [
         "{index + 1}",
