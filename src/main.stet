@@ -15,12 +15,14 @@ data Options {
   faults: cli.File?,   // points along faults, each with its fault's name
   sites: cli.File?,    // possible sites for a new station, to rank by the faults
   failures: Size = 1,  // how many stations may fail at once
+  stretches: Bool,     // report a fault's neighboring points together where they're alike
   build: Limit?,       // plan up to this many new stations together, from the sites
   map: cli.File?,      // where to save the map, as SVG
 }
   where sites is none or faults is not none,
     "--sites needs --faults, which the sites are ranked by",
-    build is none or sites is not none, "--build needs --sites, which the plan is chosen from"
+    build is none or sites is not none, "--build needs --sites, which the plan is chosen from",
+    not stretches or faults is not none, "--stretches needs --faults, whose points it joins"
 
 Options is cli.Cli { stations as "STATIONS", failures as "-k --failures" }
 
@@ -60,7 +62,7 @@ fn run(options: Options) {
   refuse_to_overwrite_inputs(options)
   study = Study(stations, fault_rows, sites, options.failures, options.build)
   if options.map is some(file) { save_map(study, file) }
-  io.with_stdout(add => add(report.write(study))) catch e {
+  io.with_stdout(add => add(report.write(study, options.stretches))) catch e {
     fail Failure.lost_output("the report is incomplete: {e.unquoted()}")
   }
 }
@@ -69,8 +71,19 @@ fn report_error(exit_code: u8, message: Str) -> u8 {
   io.report(exit_code, "surround: {system.unquoted_line(message)}")
 }
 
+// `reject_repeats` only covers the options that take a value.
+fn is_flag_repeated(flag: Str) -> Bool {
+  arguments = Env.args()
+  end_of_options = arguments.find_where(argument => argument == "--") else arguments.size
+  arguments[..end_of_options].count(argument => argument == flag) > 1
+}
+
 fn main() -> u8 {
   options = cli.read<Options>("surround", reject_repeats: true) catch e { return cli.report(e) }
+  if is_flag_repeated("--stretches") {
+    return cli.report(cli.invalid("surround", "--stretches was given twice"))
+  }
+
   run(options) catch failure {
     return match failure {
       :bad_input(message) => report_error(2, message)

@@ -176,6 +176,22 @@ test "--build needs sites, and a whole number of at least 1" with scenarios {
   })
 }
 
+test "--stretches needs faults, takes no value and is given only once" with scenarios {
+  with_tool(() => {
+    without_faults = run_command("stations --stretches")
+    expect without_faults is CommandResult { exit_code: 2, stdout: "", .. }
+    expect without_faults.stderr.contains("--stretches needs --faults")
+
+    for option in ["--stretches 2", "--stretches=2", "--stretches=true"] {
+      expect run_command("stations --faults faults {option}")
+        is CommandResult { exit_code: 2, stdout: "", .. }
+    }
+
+    expect run_command("stations --stretches --faults faults --stretches")
+      == refused("--stretches was given twice (see --help)")
+  })
+}
+
 test "a reader that goes away ends the tool with 141" with scenarios {
   with_tool(() => {
     process = start_command("stations")

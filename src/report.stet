@@ -4,17 +4,18 @@ import ./faults { Fault }
 import ./places { Place }
 import ./plans { Plan }
 import ./regions { Region }
+import ./stretches
 import ./study { Study }
 import ./survey { Outage }
 import ./units
 
-pub fn write(study: Study) -> Text {
+pub fn write(study: Study, by_stretches: Bool) -> Text {
   var sections: List<Text> = [
     "{study.headline()}\n",
     regions_section(study),
     safe_ground_section(study),
   ]
-  for fault in study.faults { sections.push(fault_section(study, fault)) }
+  for fault in study.faults { sections.push(fault_section(study, fault, by_stretches)) }
   if not study.sites.is_empty() { sections.push(ranking_section(study)) }
   if study.plan is some(plan) {
     sections.push(plan_section(study, plan))
@@ -53,25 +54,61 @@ fn safe_ground_section(study: Study) -> Text {
   section("Safe ground: {shape(region)}", rows, [])
 }
 
-fn fault_section(study: Study, fault: Fault) -> Text {
-  var rows: List<List<Text>> = [["Point", "x", "y", "Depth", "Standing", "Exposed by losing"]]
-  for index, along in fault.points {
-    outages = along.outages.map(outage => outage_names(study.stations, outage))
-    rows.push(
-      [
-        "{index + 1}",
-        units.write(along.point.x),
-        units.write(along.point.y),
-        "{along.depth}",
-        faults.standing(along.depth, study.failures).label,
-      ] + outages.first_items(1)
-    )
-    for later in 1..outages.size { rows.push(["", "", "", "", "", "or {outages[later]}"]) }
-  }
-
+fn fault_section(study: Study, fault: Fault, by_stretches: Bool) -> Text {
   standing = faults.standing(fault.depth, study.failures)
   title = "Fault {fault.name}: depth {fault.depth}, {standing.label}"
-  section(title, rows, [:right, :right, :right, :right])
+  if by_stretches {
+    section(title, stretch_rows(study, fault), [:right, :right, :right, :right, :right, :right])
+  } else {
+    section(title, point_rows(study, fault), [:right, :right, :right, :right])
+  }
+}
+
+fn point_rows(study: Study, fault: Fault) -> List<List<Text>> {
+  var rows: List<List<Text>> = [["Point", "x", "y", "Depth", "Standing", "Exposed by losing"]]
+  for index, along in fault.points {
+    location: List<Text> = ["{index + 1}", units.write(along.point.x), units.write(along.point.y)]
+    add_finding(edit rows, study, location, along.depth, along.outages)
+  }
+
+  rows
+}
+
+fn stretch_rows(study: Study, fault: Fault) -> List<List<Text>> {
+  var rows: List<List<Text>> = [
+    ["Points", "From x", "From y", "To x", "To y", "Depth", "Standing", "Exposed by losing"],
+  ]
+  for stretch in stretches.gather(fault.points) {
+    (first, last) = (stretch.first + 1, stretch.last + 1)
+    (from, to) = (fault.points[stretch.first].point, fault.points[stretch.last].point)
+    location: List<Text> = [
+      if first == last { "{first}" } else { "{first}-{last}" },
+      units.write(from.x),
+      units.write(from.y),
+      units.write(to.x),
+      units.write(to.y),
+    ]
+    add_finding(edit rows, study, location, stretch.depth, stretch.outages)
+  }
+
+  rows
+}
+
+// Adds a row that starts with the cells of `location`, and one more for each outage after the
+// first.
+fn add_finding(
+  edit rows: List<List<Text>>,
+  study: Study,
+  location: [Text],
+  depth: Size,
+  outages: [Outage],
+) {
+  names = outages.map(outage => outage_names(study.stations, outage))
+  cells = location + ["{depth}", faults.standing(depth, study.failures).label]
+  rows.push(cells + names.first_items(1))
+  for later in 1..names.size {
+    rows.push(List.filled(cells.size, "") + ["or {names[later]}"])
+  }
 }
 
 fn outage_names(stations: [Place], outage: Outage) -> Text {
