@@ -221,6 +221,22 @@ fn sections(report_text: Str) -> List<List<Text>> {
     .map(section => section.lines().map(line => line.words().list().join(" ")))
 }
 
+// What's shown for a point, from its depth on.
+fn expected_finding(network: Network, found: Finding, fault_depth: Int) -> Text {
+  var text = "{found.depth} {found.standing}"
+  if found.depth == 0 {
+    text.add(" (already exposed)")
+  } else if found.depth == fault_depth or found.standing != "safe" {
+    (stations, point) = (model.place_all(network.stations), model.place(found.cell))
+    outages = model.listed_outages(stations, point, fault_depth, network.failures)
+    text.add(
+      " " + outages.map(outage => outage.map(index => station_name(index)).join(", ")).join("\nor ")
+    )
+  }
+
+  text
+}
+
 fn expected_fault(network: Network, along: [Finding]) -> List<Text> {
   worst = along.sorted_by(found => found.depth)[0]
   var lines: List<Text> = [
@@ -229,18 +245,7 @@ fn expected_fault(network: Network, along: [Finding]) -> List<Text> {
   ]
   for found in along {
     (x, y) = written(found.cell)
-    var row = "{found.number} {x} {y} {found.depth} {found.standing}"
-    if found.depth == 0 {
-      row.add(" (already exposed)")
-    } else if found.depth == worst.depth or found.standing != "safe" {
-      (stations, point) = (model.place_all(network.stations), model.place(found.cell))
-      outages = model.listed_outages(stations, point, worst.depth, network.failures)
-      row.add(
-        " "
-          + outages.map(outage => outage.map(index => station_name(index)).join(", ")).join("\nor ")
-      )
-    }
-
+    row = "{found.number} {x} {y} {expected_finding(network, found, worst.depth)}"
     for line in row.lines() { lines.push(line) }
   }
 
@@ -340,5 +345,44 @@ test "--build adds the plain planner's plan to the end of today's report" (netwo
     expect output.stdout.strip_prefix(run_command(arguments).stdout + "\n") is some(added)
       and sections(added)
         == [expected_steps(network, order, limit), expected_planned_faults(network, order)]
+  })
+}
+
+// A fault's table, in which neighbors share a row if they would show the same.
+fn expected_stretches(network: Network, along: [Finding]) -> List<Text> {
+  fault_depth = along.map(found => found.depth).sorted()[0]
+  var lines: List<Text> = ["Points From x From y To x To y Depth Standing Exposed by losing"]
+  for alike in along.chunks_by(found => expected_finding(network, found, fault_depth)) {
+    (first, last) = (alike[0], alike[alike.size - 1])
+    (from, to) = (written(first.cell), written(last.cell))
+    numbers = if alike.size == 1 { "{first.number}" } else { "{first.number}-{last.number}" }
+    row = "{numbers} {from.0} {from.1} {to.0} {to.1} {expected_finding(network, last, fault_depth)}"
+    for line in row.lines() { lines.push(line) }
+  }
+
+  lines
+}
+
+test "--stretches gives a plain model's tables, and changes nothing else" (network: Network)
+    with scenarios {
+  with_tool(() => {
+    write_network(network)
+    arguments = "stations --faults faults --sites sites -k {network.failures} --build 2"
+    by_points = run_command("{arguments} --map points.svg").stdout.split_text("\n\n").list()
+    output = run_command("{arguments} --map stretches.svg --stretches")
+    expect output is CommandResult { exit_code: 0, stderr: "", .. }
+
+    by_stretches = output.stdout.split_text("\n\n").list()
+    tables = network.findings()
+      .group_by(found => found.fault)
+      .map((_, along) => expected_stretches(network, along))
+    for index, table_lines in tables {
+      expect by_stretches[3 + index].lines()[0] == by_points[3 + index].lines()[0]
+      expect sections(output.stdout)[3 + index][1..] == table_lines
+    }
+
+    expect by_stretches[..3] == by_points[..3]
+    expect by_stretches[3 + tables.size..] == by_points[3 + tables.size..]
+    expect read_file("stretches.svg") is some(image) and read_file("points.svg") == image
   })
 }
