@@ -26,3 +26,8 @@ expect_quick_map --faults far.csv --sites grid.csv
 expect_quick_map --faults grid.csv
 sed 's/^P[^,]*/Main/' grid.csv > long.csv
 expect_quick_map --faults long.csv
+
+# With just one far station, that whole fault is outside, and so is one stretch.
+timeout 60 "$PROGRAM" far.csv --faults long.csv --stretches > out \
+  || { echo "no report by stretches within a minute"; exit 1; }
+grep -qE '^ +1-490000 +0 +0 +699 +699 +0 +outside ' out || { tail -n 3 out; exit 1; }

@@ -24,3 +24,8 @@ awk 'BEGIN {
 timeout 60 "$PROGRAM" stations.csv --faults faults.csv --failures 20 > out \
   || { echo "no report within a minute"; exit 1; }
 sed -nE 's/^ .* (at risk +|or )S/S/p' out | cmp - expected
+
+# Every point has the same depth, but other outages than its neighbors, so each is its own stretch.
+timeout 60 "$PROGRAM" stations.csv --faults faults.csv --failures 20 --stretches > out \
+  || { echo "no report by stretches within a minute"; exit 1; }
+sed -nE 's/^ .* (at risk +|or )S/S/p' out | cmp - expected
