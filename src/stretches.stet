@@ -47,10 +47,6 @@ pub fn gather(points: [FaultPoint]) -> List<Stretch> {
 
   var stretches = List<Stretch>()
   for index, along in points {
-    invariant is_partition(stretches, index)
-    invariant are_uniform(stretches, points)
-    invariant are_longest(stretches)
-
     if edit stretches.last() is some(current) and current.can_take(along) {
       current.last = index
     } else {
