@@ -10,7 +10,7 @@ A point's **depth** is the fewest stations on one side of any line through it, c
     out/surround example/stations.csv --faults example/faults.csv --sites example/sites.csv \
       --failures 2 --map out/map.svg
 
-Only the stations are required, though `--sites` needs `--faults`, and `--build` needs `--sites`. `--failures` (or `-k`) is 1 by default.
+Only the stations are required, though `--sites` and `--stretches` need `--faults`, and `--build` needs `--sites`. `--failures` (or `-k`) is 1 by default.
 
 Each input is a CSV file with the columns `name`, `x` and `y`. A fault has a row for each of its points, in order along it, all with its name. Coordinates are on a flat map, in any one unit, such as UTM meters. They run from -1e9 to 1e9, with up to 9 decimal places. Project longitudes and latitudes first: the program would take them as flat, which is badly wrong across the 180th meridian.
 
@@ -39,6 +39,22 @@ On the map, hover over a marker or a region to see its details.
 The exit code is 0 whatever the report finds, 2 for a bad option or input, and 3 if the map or the report couldn't be written.
 
 On four cores, 2,000 stations with 10,000 fault points and 10,000 sites take about 7 seconds. Time and memory grow with about the square of the number of stations: 10,000 take half a minute and 1 GB. With `--failures 20`, 2,000 stations and 10,000 fault points that are all at risk take up to 10 seconds. The report grows quickly with the failures, and is held in memory: if all 2,000 may fail, a typical point inside the network adds over 2 MB to it, and needs 11 MB.
+
+## Reporting faults by stretches
+
+`--stretches` shows a fault's neighboring points together where they have the same depth and list the same outages. If the example's Coast had six points, its table with `--failures 2 --stretches` might be:
+
+    Fault Coast: depth 0, outside
+      Points  From x  From y  To x  To y  Depth  Standing  Exposed by losing
+         1-3      86      23    90    25      1  at risk   DUN
+                                                           or BRK, CDR
+           4     102      44   102    44      1  at risk   DUN
+                                                           or ELK
+         5-6     116      54   120    60      0  outside   (already exposed)
+
+`Points` gives the numbers of a stretch's first and last points, and `From` and `To` give their coordinates. A row is true of every point in its stretch. So point 4 has its own row, though it's as deep as the first three: losing ELK exposes it and not them. A row says nothing of the ground between the points.
+
+Neighbors are points that follow each other in one fault, even if other faults' rows lie between them in the file. A stretch never wraps from a fault's last point to its first. The rest of the report still counts points, the map still draws each one, and a run takes no longer.
 
 ## Planning several stations
 
@@ -78,18 +94,19 @@ For every network, even when stations line up or share a position, in the terms 
 - **The safe ground,** before that rounding, has every point that stays surrounded after the given number of failures, and no other. There's none only when no ground is deep enough.
 - **Faults.** Each row appears once, in order, in the one fault of its name, with its true depth. A fault's depth is that of its shallowest point. The points that aren't safe have their outages listed, a safe fault's shallowest points have their smallest ones, and the rest have none.
 - **Standing.** A point's depth counts as safe just when no outage of the given size exposes it, and as outside just when it's exposed already.
+- **Stretches.** Every point of a fault is in just one stretch, in order. The stretch has that point's true depth, and so its standing, and just the outages that are listed for it, so all that's said of outages above holds for each of its points. A stretch only ends where the depth or the list of outages changes, or the fault ends.
 - **Sites.** Every site is ranked once, its worst depth is what the shallowest fault point would really have, and no site comes above one with a greater worst depth.
 - **The plan** has at most N sites, each once. Each step's figures are what the network would really have with the steps so far built, and each fault's depth and counts are what it would have with them all.
 - **The best plan.** When a plan is called the best, no set of at most N sites is better by the first four rules above. By those rules, raising N never gives a worse plan, even past the limit.
 
-The proofs start at the places that were read from the files. They stop at the `Study` in src/study.stet, which the report and the map are written from. They're about the answers that the program gives: that it always gives one, and doesn't crash, is only tested. They rely on Stet's own libraries, such as those for sorting, big numbers and parallel work.
+The proofs start at the places that were read from the files. They stop at the `Study` in src/study.stet, which the report and the map are written from, and at the stretches that are gathered from its faults. They're about the answers that the program gives: that it always gives one, and doesn't crash, is only tested. They rely on Stet's own libraries, such as those for sorting, big numbers and parallel work.
 
 ## What's only tested
 
 - **Reading the files:** that no row is skipped and no coordinate is rounded.
 - **The regions' outlines:** that the corners go counterclockwise with none to spare, and the areas. Corners are compared with exact fractions in small networks, both on a grid and scattered. In larger networks that span the whole range of coordinates, the depth is measured on both sides of every edge.
-- **Order and ties:** the order of the faults, the order of a point's outages, the order of sites that have the same worst depth, and the ranking's last two columns.
+- **Order and ties:** the order of the faults, the order of a point's outages (which lets neighbors with the same ones join), the order of sites that have the same worst depth, and the ranking's last two columns.
 - **The rest of the plan:** that it's called the best just when it's within the limit, which sites it has past the limit, the fifth rule, and the order of its steps. These are compared with a plain planner under smaller limits, and the limit of 1,000,000 has fixed examples.
-- **The report.** For small generated networks, every line on faults, sites and the plan is compared with a plain model, and the safe ground's corners with the proved ones. The headline and the table of regions have only fixed examples.
+- **The report.** For small generated networks, every line on faults, stretches, sites and the plan is compared with a plain model, and the safe ground's corners with the proved ones. Runs with and without `--stretches` are compared, to check that it changes nothing else in the report or the map. The headline and the table of regions have only fixed examples.
 - **The map.** For small generated networks, it's read back by its own grid and legend: where each region, fault and marker is, the depth, standing or rank that it shows, which sites are marked as best or planned, their steps, that no other site covers them, and that nothing milder covers a fault point that isn't safe. Names are checked for overlaps, but that each is beside its own marker has only fixed examples.
 - **The command:** its options, its exit codes, and saving the map whole and never over an input.
