@@ -26,3 +26,30 @@ All seven have since been settled, and NOTES.md has the rules. Larger outages ar
 5. **Should a crowded map show less?** Thousands of sites cover the regions, and of markers at one position, only the top one shows its details on hover. The alternative is to draw only the best sites, and to merge such markers.
 6. **Should `#` start a comment?** The row `#B,1,1` counts as a working station named #B. Names that differ only by an invisible character also count as two.
 7. **Should the map be refused the report's file?** `--map out > out` leaves only the map, and exits with 0.
+
+## 2027-01-08: second review, after the longer outage lists, plans and stretches
+
+### What was tried
+- 3,150 random runs of the built program against a separate exact model, with stations in lines, at one position and at the ends of the range. 150 of them had 182 to 1,500 sites, to go past the plan's limit. Every line on faults, stretches, sites and the plan agreed, and so did the sites' details on the map.
+- Plans for rings and scattered networks of up to 2,000 stations and 10,000 fault points, and on both sides of the limit, at 1,413 and 1,000,000 sites.
+- Odd and repeated options, huge `--build` and `--failures`, odd CSV and names, ditto marks, files cut short, one file as all three inputs, links, pipes and a full disk.
+- The map wasn't checked by eye, and the regions, which the first review covered, weren't checked again.
+
+### Bugs
+No wrong answer or crash was found.
+
+1. **A plan from a short list of sites takes minutes, when the stations ring the fault.**
+
+       ring() { awk -v n=$1 -v r=$2 'BEGIN { print "name,x,y"; for (i = 0; i < n; i++) printf "P%d,%.3f,%.3f\n", i, r * cos(i), r * sin(i) }'; }
+       fault() { awk -v n=$1 'BEGIN { print "name,x,y"; for (i = 0; i < n; i++) printf "F,%.3f,30\n", 200 * i / n - 100 }'; }
+       ring 120 1000 > stations.csv; fault 1000 > faults.csv; ring 20 1500 > sites.csv
+       tmp/main stations.csv --faults faults.csv --sites sites.csv --build 20
+
+   - **The right answer** is a plan in seconds. README.md gives about 17 s for `--build 20` with 20 sites and 1,000 fault points. A Python script that goes through the same sets finds the best one's figures in 2 s on one core, in floating point.
+   - **The program** took 90 s on four cores. With `--build 13`, which tries the same sets, a later run took 146 s.
+   - **At a larger size,** with `ring 2000 1000`, `fault 10000`, `ring 42 1500` and `--build 5`, it took 350 s and 1.6 GB. The script chose the same five sites in 23 s. The plans' ticket allowed about a minute at that size with 10,000 sites, which do take only 30 s. With scattered stations, 42 sites took 64 to 78 s.
+
+### For the owner to decide
+1. **Should a plan past the limit look for sites that only help together?** Take stations at (0,10), (-1,12) and (1,12), a fault point at (0,0), and `-k 0 --build 2`. With sites at (-10,-5) and (10,-5), and 1,411 useless ones from (0,21) northward, the plan builds the two and the fault is safe. With one more useless site, it's `0 new stations, perhaps not the best`, and the fault stays outside. That's as the ticket asked, but a reader could think that no site helps. The alternative is to try pairs when no one site helps, or to say in the report why the plan stopped.
+2. **Should a last row with no line ending bring a warning?** If a file is cut short so that `F,60,100` becomes `F,60,10`, that point goes from outside to safe, with the example's stations and `-k 0`. CSV allows such a last row, so a warning would also come for some good files.
+3. **Should a stretch end where its outages change?** This is still open in NOTES.md, and it costs little. With 120 scattered stations and 25 faults of 40 points, going by depth alone gives 364 stretches. The program gives 369, 380 and 396 with 1, 3 and 5 failures.
