@@ -89,17 +89,18 @@ On four cores, `--build 10` takes about 2 seconds with 120 stations, 1,000 fault
 
 For every network, even when stations line up or share a position, in the terms that src/terms.stet defines:
 - **Depth** is exact. A point stays surrounded whenever fewer stations than its depth fail, and some outage of just that size exposes it.
-- **Outages.** Losing any stations, up to the given number, exposes a point that isn't safe just when they include all of some outage that's listed for it. Each of its outages is within that number, leaves the point outside the hull of the rest, has no station to spare and is listed once, and no such outage is left out. Where a safe point lists outages, they're just those that expose it with as many stations as its depth, each once, and no smaller one does. Within an outage, stations keep the file's order.
-- **Regions.** There's one for each depth that any ground has. Its corners, before they're rounded, enclose all the ground of that depth or more, and no other ground. Each is then rounded to the nearest 9 decimal places.
+- **Outages.** Each listed outage exposes its point, by leaving it outside the hull of the other stations. It has no station to spare, is listed once, and keeps its stations in the file's order.
+- **No outage is missed.** Any loss of up to `--failures` stations that exposes a point includes all of some outage that's listed for it. If a safe point lists outages, they're all of its smallest ones, and no others.
+- **Regions.** There's one for each depth that any ground has. Its corners, before they're rounded, enclose all the ground of that depth or more, and no other ground. Each corner is then rounded to the nearest 9 decimal places.
 - **The safe ground,** before that rounding, has every point that stays surrounded after the given number of failures, and no other. There's none only when no ground is deep enough.
 - **Faults.** Each row appears once, in order, in the one fault of its name, with its true depth. A fault's depth is that of its shallowest point. The points that aren't safe have their outages listed, a safe fault's shallowest points have their smallest ones, and the rest have none.
 - **Standing.** A point's depth counts as safe just when no outage of the given size exposes it, and as outside just when it's exposed already.
-- **Stretches.** Every point of a fault is in just one stretch, in order. The stretch has that point's true depth, and so its standing, and just the outages that are listed for it, so all that's said of outages above holds for each of its points. A stretch only ends where the depth or the list of outages changes, or the fault ends.
+- **Stretches.** Every point of a fault is in just one stretch, in order. The stretch has that point's true depth, and just the outages that the point would list alone. A stretch only ends where the depth or the list of outages changes, or the fault ends.
 - **Sites.** Every site is ranked once, its worst depth is what the shallowest fault point would really have, and no site comes above one with a greater worst depth.
 - **The plan** has at most N sites, each once. Each step's figures are what the network would really have with the steps so far built, and each fault's depth and counts are what it would have with them all.
-- **The best plan.** When a plan is called the best, no set of at most N sites is better by the first four rules above. By those rules, raising N never gives a worse plan, even past the limit.
+- **The best plan.** When a plan is called the best, no set of at most N sites is better by rules 1 to 4 under "Planning several stations". By those rules, raising N never gives a worse plan, even past the limit of 1,000,000 sets. But past that limit, a plan needn't be close to the best: it can be empty though two sites together would make every fault safe.
 
-The proofs start at the places that were read from the files. They stop at the `Study` in src/study.stet, which the report and the map are written from, and at the stretches that are gathered from its faults. They're about the answers that the program gives: that it always gives one, and doesn't crash, is only tested. They rely on Stet's own libraries, such as those for sorting, big numbers and parallel work.
+The proofs cover working out the answers, in src/study.stet and src/stretches.stet. They don't cover reading the files, or writing the answers into the report and the map, with their names and numbers. That the program always gives an answer, and doesn't crash, is only tested too. The proofs rely on Stet's own libraries, such as those for sorting, big numbers and parallel work.
 
 ## What's only tested
 
