@@ -53,3 +53,37 @@ No wrong answer or crash was found.
 1. **Should a plan past the limit look for sites that only help together?** Take stations at (0,10), (-1,12) and (1,12), a fault point at (0,0), and `-k 0 --build 2`. With sites at (-10,-5) and (10,-5), and 1,411 useless ones from (0,21) northward, the plan builds the two and the fault is safe. With one more useless site, it's `0 new stations, perhaps not the best`, and the fault stays outside. That's as the ticket asked, but a reader could think that no site helps. The alternative is to try pairs when no one site helps, or to say in the report why the plan stopped.
 2. **Should a last row with no line ending bring a warning?** If a file is cut short so that `F,60,100` becomes `F,60,10`, that point goes from outside to safe, with the example's stations and `-k 0`. CSV allows such a last row, so a warning would also come for some good files.
 3. **Should a stretch end where its outages change?** This is still open in NOTES.md, and it costs little. With 120 scattered stations and 25 faults of 40 points, going by depth alone gives 364 stretches. The program gives 369, 380 and 396 with 1, 3 and 5 failures.
+
+## 2027-01-08: third review, mostly of the map as it looks
+
+### What was tried
+- Eight maps were rendered with librsvg and checked by eye: the example, 120 stations in UTM meters, regions that are segments or points, and faults that are finely digitized or that meet. No browser was used, so hovering wasn't tried.
+- The regions of 120 networks of 15 to 40 stations, against a separate model in exact fractions. Depths, shapes, areas and the safe ground's corners, in order, all agreed.
+- About 2,000 stations that are scattered, or in a ring, one line, two lines, a grid or five clusters, each with 10,000 fault points, 10,000 sites and a map. They took 4 to 20 s. One core and four gave the same report and map for a smaller network with a plan.
+- Killing a run while it saves the map. The old map was kept, with one hidden `.saving~` file beside it. A replaced map keeps its permissions.
+- Markup in names, other encodings and line endings, very long numbers, notes that look like rows, and the report piped back in.
+
+### Bugs, worst first
+Both are in the map. No wrong answer in the report or crash was found. The second review's bug is still open.
+
+1. **A finely digitized fault is dark red from end to end, whether it's safe, at risk or outside.**
+
+       printf 'name,x,y\nA,0,0\nB,400,-100\nC,800,0\nD,800,400\nE,400,500\nF,0,400\n' > stations.csv
+       { echo name,x,y; seq -f 'Main,%g,200' -100 900; } > faults.csv
+       tmp/main stations.csv --faults faults.csv --map map.svg
+
+   - **The right answer** is the legend's colors: white for the 481 safe points, amber for the 320 at risk and red for the 200 outside. The ticket says that faults are digitized every kilometer or two, and this one has a point every kilometer, across a network 800 km wide.
+   - **The program** draws one dark red bar, with a single dot of the true color where each standing ends. At four times the map's size, the mean color at the safe points is (141,46,25), at those at risk (143,47,25), and at those outside (143,43,25). So by the legend, nearly all of the fault looks outside. That happens when points are about a pixel apart or closer, which is 1/728 of the span that's mapped.
+
+2. **Two faults that start at one junction can each have the other's name on the map.** With the same stations:
+
+       printf 'name,x,y\nWest,400,200\nWest,250,200\nWest,-100,200\nEast,400,200\nEast,550,200\n' > faults.csv
+       tmp/main stations.csv --faults faults.csv --map map.svg
+
+   - **The right answer** has each name by its own fault, or at least not on the other. The map is nearly empty, so there's room.
+   - **The program** writes `East` on West's line, and `West` on East's. So the map reads as East running outside and West being safe, while the report rightly says the opposite.
+
+### For the owner to decide
+1. **Should a fault's name go anywhere along it that has room?** It's only tried beside the first point. In five networks 400 km wide, with 120 stations and 25 faults of 40 points, 8 to 13 faults had no name on the map. On each, 2 to 8 stations' names were also a little nearer to another station than to their own. Lines from names to markers would settle that.
+2. **Should a safe fault's outages be cut short?** With 2,000 stations in five clusters and one safe fault of 10,000 points, the report is 260 MB and needs 1.3 GB, with the default of one failure. That follows NOTES.md, but README.md only warns of long reports for many failures. With `--stretches` it's 67 KB, and needs 0.5 GB.
+3. **Should a note of several lines be able to refuse a good file?** Under the header `name,x,y,note`, a quoted note whose second line is `cost $1,250,000` or `years, 2019, 2021` is taken for a hidden row. The file is refused with `a quote joins this line to another row`. That's the price of the rule on ditto marks, and the user has to edit the note.
