@@ -1,7 +1,7 @@
 # Notes
 
 ## Open questions about the spec
-**Should neighbors with the same depth but different outages be one stretch?** The ticket for `--stretches` joins neighbors by their depth alone, and prints the outages once. But the example's Coast has two such points: with `--failures 2`, losing ELK exposes only the second, and losing BRK and CDR only the first. Any one list for both would name an outage that doesn't expose a point (rule 2), or leave out one that does (rule 3). So a stretch also ends where the listed outages change. The alternative is one stretch that says which of its points each outage exposes.
+None.
 
 ## Rules that must always hold
 1. A point's depth is exactly the fewest stations on one side of any line through it, even when stations line up or share a position.
@@ -25,6 +25,7 @@
 - A region includes its edge and the deeper regions inside it. One that has shrunk to a segment or a point is still reported and drawn.
 - Regions are worked out exactly, but their corners are printed to the nearest 9 decimal places, with no mark, so a printed corner can be just outside. Areas come from those corners, and have at least four significant digits.
 - A fault's depth is that of its shallowest point. Its rows needn't be next to each other, and its points are numbered from 1. Faults are reported in the order of their first rows.
+- A stretch ends where the depth or the listed outages change, so neighbors of one depth can be in two stretches.
 - In the ranking, each site is judged alone, as the only new station. Sites with the same worst depth go by fewer fault points left at that depth, then more fault points deepened, then the order of the file.
 - The plan's title gives N as it was asked for, without commas, even if there are fewer sites.
 - With the plan, a fault's points at risk don't include those that are outside.
@@ -32,6 +33,7 @@
 - In an outage, a name that has a comma or a quote is quoted as in CSV.
 - Columns may be in any order and any case, and other columns are ignored, whatever their headings. A file with no rows, or with a second name, x or y column, is refused, and so is an option that's given twice.
 - `#` doesn't start a comment.
+- A last row needs no line ending, and brings no warning.
 - A quoted cell may run over several lines, but the file is refused if that would hide a line with its own x and y, as ditto marks (") can.
 - The map is saved whole or not at all, before the report is printed, and never over an input. Nothing checks whether the report is sent to the map's own file.
 - Where markers overlap, fault points that are outside go on top, then those at risk, stations, sites and safe fault points. Among sites, the highlighted ones go on top, and a plan's earlier steps over its later ones.

@@ -14,6 +14,8 @@ Only the stations are required, though `--sites` and `--stretches` need `--fault
 
 Each input is a CSV file with the columns `name`, `x` and `y`. A fault has a row for each of its points, in order along it, all with its name. Coordinates are on a flat map, in any one unit, such as UTM meters. They run from -1e9 to 1e9, with up to 9 decimal places. Project longitudes and latitudes first: the program would take them as flat, which is badly wrong across the 180th meridian.
 
+Other columns are ignored, with one limit. A quoted note may run over several lines, but the file is refused if one of them reads as a row, as `cost $1,250,000` does. That can't be told from a row that a stray quote would hide, so reword the note or put it on one line.
+
 The report lists the nested regions, and the corners of the **safe ground**, which stays surrounded after that many failures. Then come the faults and the sites. The example's ends with:
 
     Fault Coast: depth 0, outside
@@ -39,6 +41,8 @@ On the map, hover over a marker or a region to see its details.
 The exit code is 0 whatever the report finds, 2 for a bad option or input, and 3 if the map or the report couldn't be written.
 
 On four cores, 2,000 stations with 10,000 fault points and 10,000 sites take about 7 seconds. Time and memory grow with about the square of the number of stations: 10,000 take half a minute and 1 GB. With `--failures 20`, 2,000 stations and 10,000 fault points that are all at risk take up to 10 seconds. The report grows quickly with the failures, and is held in memory: if all 2,000 may fail, a typical point inside the network adds over 2 MB to it, and needs 11 MB.
+
+A large clustered network can make a very long report even with one failure, since a safe fault's smallest outages are never cut short. With 2,000 stations in five clusters, one safe fault of 10,000 points can take 260 MB. `--stretches` shortens that to 67 KB.
 
 ## Reporting faults by stretches
 

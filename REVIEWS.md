@@ -50,6 +50,8 @@ No wrong answer or crash was found.
    - **At a larger size,** with `ring 2000 1000`, `fault 10000`, `ring 42 1500` and `--build 5`, it took 350 s and 1.6 GB. The script chose the same five sites in 23 s. The plans' ticket allowed about a minute at that size with 10,000 sites, which do take only 30 s. With scattered stations, 42 sites took 64 to 78 s.
 
 ### For the owner to decide
+All three have since been settled as the program stood.
+
 1. **Should a plan past the limit look for sites that only help together?** Take stations at (0,10), (-1,12) and (1,12), a fault point at (0,0), and `-k 0 --build 2`. With sites at (-10,-5) and (10,-5), and 1,411 useless ones from (0,21) northward, the plan builds the two and the fault is safe. With one more useless site, it's `0 new stations, perhaps not the best`, and the fault stays outside. That's as the ticket asked, but a reader could think that no site helps. The alternative is to try pairs when no one site helps, or to say in the report why the plan stopped.
 2. **Should a last row with no line ending bring a warning?** If a file is cut short so that `F,60,100` becomes `F,60,10`, that point goes from outside to safe, with the example's stations and `-k 0`. CSV allows such a last row, so a warning would also come for some good files.
 3. **Should a stretch end where its outages change?** This is still open in NOTES.md, and it costs little. With 120 scattered stations and 25 faults of 40 points, going by depth alone gives 364 stretches. The program gives 369, 380 and 396 with 1, 3 and 5 failures.
@@ -84,6 +86,8 @@ Both are in the map. No wrong answer in the report or crash was found. The secon
    - **The program** writes `East` on West's line, and `West` on East's. So the map reads as East running outside and West being safe, while the report rightly says the opposite.
 
 ### For the owner to decide
+All three have since been settled. A fault's name may go beside any of its points, and the other two stay as they were, with a warning in README.md.
+
 1. **Should a fault's name go anywhere along it that has room?** It's only tried beside the first point. In five networks 400 km wide, with 120 stations and 25 faults of 40 points, 8 to 13 faults had no name on the map. On each, 2 to 8 stations' names were also a little nearer to another station than to their own. Lines from names to markers would settle that.
 2. **Should a safe fault's outages be cut short?** With 2,000 stations in five clusters and one safe fault of 10,000 points, the report is 260 MB and needs 1.3 GB, with the default of one failure. That follows NOTES.md, but README.md only warns of long reports for many failures. With `--stretches` it's 67 KB, and needs 0.5 GB.
 3. **Should a note of several lines be able to refuse a good file?** Under the header `name,x,y,note`, a quoted note whose second line is `cost $1,250,000` or `years, 2019, 2021` is taken for a hidden row. The file is refused with `a quote joins this line to another row`. That's the price of the rule on ditto marks, and the user has to edit the note.

@@ -113,6 +113,11 @@ test "a remark may run over several lines" {
   expect parse(text, :unique) == [Place { name: "A", point: at(1, 0) }]
 }
 
+test "a remark with a line that reads as a row refuses the file" {
+  text = "name,x,y,note\nA,0,0,\"vault\ncost $1,250,000\"\nB,10,0,\nC,0,10,\n"
+  expect parse(text, :unique) fails Problem.joined_rows(2)
+}
+
 test "columns that are ignored may share a heading" {
   expect parse("name,x,unit,y,unit\nA,1e-9,m,2e-9,m\n", :unique)
     == [Place { name: "A", point: at(1, 2) }]

@@ -725,3 +725,117 @@ test "a stretch ends where its outages change, though its depth doesn't" with sc
       """,
   )
 }
+
+const hexagon = "name,x,y\nA,0,0\nB,400,-100\nC,800,0\nD,800,400\nE,400,500\nF,0,400\n"
+
+test "a fault of one depth has a stretch for each run of the same outages" with scenarios {
+  faults = "name,x,y\nRim,50,200\nRim,100,200\nRim,400,450\nRim,700,200\nRim,750,200\n"
+  expect_stretches(
+    hexagon,
+    faults,
+    "--failures 1",
+    """
+      Fault Rim: depth 1, at risk
+        Points  From x  From y  To x  To y  Depth  Standing  Exposed by losing
+           1-2      50     200   100   200      1  at risk   A
+                                                             or F
+             3     400     450   400   450      1  at risk   E
+           4-5     700     200   750   200      1  at risk   C
+                                                             or D
+
+      """,
+  )
+}
+
+test "a finely digitized fault has few stretches" with scenarios {
+  faults = "name,x,y\n" + List.filled_by(1001, i => "Main,{i - 100},200").join("\n")
+  expect_stretches(
+    hexagon,
+    faults,
+    "--failures 1",
+    """
+      Fault Main: depth 0, outside
+          Points  From x  From y  To x  To y  Depth  Standing  Exposed by losing
+           1-100    -100     200    -1   200      0  outside   (already exposed)
+         101-260       0     200   159   200      1  at risk   A
+                                                               or F
+         261-500     160     200   399   200      2  safe
+             501     400     200   400   200      3  safe
+         502-741     401     200   640   200      2  safe
+         742-901     641     200   800   200      1  at risk   C
+                                                               or D
+        902-1001     801     200   900   200      0  outside   (already exposed)
+
+      """,
+  )
+}
+
+test "faults that start at one junction each report it" with scenarios {
+  faults = "name,x,y\nWest,400,200\nWest,250,200\nWest,-100,200\nEast,400,200\nEast,550,200\n"
+  expect_stretches(
+    hexagon,
+    faults,
+    "--failures 1",
+    """
+      Fault West: depth 0, outside
+        Points  From x  From y  To x  To y  Depth  Standing  Exposed by losing
+             1     400     200   400   200      3  safe
+             2     250     200   250   200      2  safe
+             3    -100     200  -100   200      0  outside   (already exposed)
+
+      Fault East: depth 2, safe
+        Points  From x  From y  To x  To y  Depth  Standing  Exposed by losing
+             1     400     200   400   200      3  safe
+             2     550     200   550   200      2  safe      B, C
+                                                             or C, D
+                                                             or D, E
+
+      """,
+  )
+}
+
+test "a fault can start deep among stations and end outside" with scenarios {
+  faults = "name,x,y\nLong,400,200\nLong,700,200\nLong,900,200\n"
+  expect_stretches(
+    "{hexagon}G,385,185\nH,415,185\nI,415,215\nJ,385,215\n",
+    faults,
+    "--failures 1",
+    """
+      Fault Long: depth 0, outside
+        Points  From x  From y  To x  To y  Depth  Standing  Exposed by losing
+             1     400     200   400   200      5  safe
+             2     700     200   700   200      1  at risk   C
+                                                             or D
+             3     900     200   900   200      0  outside   (already exposed)
+
+      """,
+  )
+}
+
+fn ring(count: Size, radius: F64) -> Text {
+  rows = List.filled_by(count, i => {
+    "P{i},{(radius * F64(i).cos()).to_fixed(3)},{(radius * F64(i).sin()).to_fixed(3)}"
+  })
+
+  "name,x,y\n" + rows.join("\n")
+}
+
+test "a plan for a ring of stations leaves out the one site that adds nothing" with scenarios {
+  faults = "name,x,y\n" + List.filled_by(10, i => "F,{20 * i - 100},30").join("\n")
+  expect_plan(ring(13, 1000.0), faults, ring(8, 1500.0), failures: 1, build: 8, expected: """
+    Plan: 7 new stations, the best of up to 8
+      Step  Site          x          y  Worst depth  Points at worst  Points not safe
+         1  P2      -624.22   1363.946            5                1                0
+         2  P0         1500          0            6               10                0
+         3  P5      425.493  -1438.386            6                2                0
+         4  P3    -1484.989     211.68            7               10                0
+         5  P6     1440.255   -419.123            7                2                0
+         6  P1      810.453   1262.206            7                2                0
+         7  P4     -980.465  -1135.204            8                2                0
+
+    Faults with the plan
+      Fault  Depth today  Depth  Standing  Points outside  Points at risk
+      F                5      8  safe                   0               0
+
+    """)
+}
