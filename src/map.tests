@@ -184,3 +184,20 @@ test "nothing covers a fault point's warning, except one that's as grave" (netwo
     }
   }
 }
+
+const hexagon = [at(0, 0), at(400, -100), at(800, 0), at(800, 400), at(400, 500), at(0, 400)]
+
+test "a finely digitized fault reads red, amber, white, amber, red" {
+  fault = named("Main", List.filled_by(1001, i => at(i - 100, 200)))
+  image = Picture.read(draw(Study(named("S", hexagon), fault, [], 1)))
+  for (point, depth, standing) in [
+    (50, 0, "outside"),
+    (180, 1, "at risk"),
+    (400, 2, "safe"),
+    (820, 1, "at risk"),
+    (950, 0, "outside"),
+  ] {
+    marker = image.with_tip("Main, point {point}: depth {depth}, {standing}")
+    expect image.seen_at(marker.points[0])?.1 == image.legend_color("Fault point, {standing}")
+  }
+}

@@ -7,8 +7,10 @@ import ./units
 pub data Mark {
   tag: Text,
   points: List<(F64, F64)>,
+  radius: F64,
   fill: Text,
   stroke: Text,
+  stroke_width: F64,
   words: Text,
   tip: Text,
 }
@@ -20,6 +22,49 @@ pub fn Mark.may_cover(self, other: Mark) -> Bool {
     and @points.any(at => at.0 > x - 5.0)
     and @points.any(at => at.1 < y + 5.0)
     and @points.any(at => at.1 > y - 5.0)
+}
+
+// The color that a shape paints at this pixel, if any. Words paint none.
+pub fn Mark.color_at(self, at: (F64, F64)) -> Text? {
+  if @tag == "text" { return none }
+  (to_outline, is_inside) = if @tag == "circle" {
+    beyond = distance(at, @points[0]) - @radius
+    (beyond.abs(), beyond < 0.0)
+  } else {
+    edges = @edges()
+    (
+      edges.map(edge => distance_to_edge(at, edge)).min() else panic("a shape has a point"),
+      edges.count(edge => passes_left_of(at, edge)) % 2 == 1,
+    )
+  }
+
+  if @stroke != "none" and to_outline <= @stroke_width / 2.0 { return @stroke }
+  if @fill != "none" and is_inside { @fill } else { none }
+}
+
+data Edge { from: (F64, F64), to: (F64, F64) }
+
+// A polygon's last edge closes it, and a line's has no length.
+fn Mark.edges(self) -> List<Edge> {
+  end = @points[if @tag == "polygon" { 0 } else { @points.size - 1 }]
+  List.filled_by(@points.size, i => Edge { from: @points[i], to: @points.get(i + 1) else end })
+}
+
+fn distance(a: (F64, F64), b: (F64, F64)) -> F64 { (a.0 - b.0).hypot(a.1 - b.1) }
+
+fn distance_to_edge(at: (F64, F64), edge: Edge) -> F64 {
+  Edge { from, to } = edge
+  if from == to { return distance(at, from) }
+  (right, down) = (to.0 - from.0, to.1 - from.1)
+  along = ((at.0 - from.0) * right + (at.1 - from.1) * down) / (right * right + down * down)
+  share = along.clamp(0.0, 1.0)
+  distance(at, (from.0 + share * right, from.1 + share * down))
+}
+
+fn passes_left_of(at: (F64, F64), edge: Edge) -> Bool {
+  Edge { from, to } = edge
+  (from.1 > at.1) != (to.1 > at.1)
+    and from.0 + (to.0 - from.0) * (at.1 - from.1) / (to.1 - from.1) < at.0
 }
 
 // The marks in the order that they're drawn.
@@ -45,8 +90,10 @@ fn read_mark(line: Str) -> Mark? {
   Mark {
     tag,
     points,
+    radius: attribute(line, "r").to_float() else 0.0,
     fill: attribute(line, "fill"),
     stroke: attribute(line, "stroke"),
+    stroke_width: attribute(line, "stroke-width").to_float() else 1.0,
     words: if tag == "text" { line.trim_suffix("</text>").cut_last('>').1 else "" } else { "" },
     tip: between(line, "<title>", "</title>"),
   }
@@ -64,6 +111,18 @@ pub fn Picture.with_tip(self, tip: Str) -> Mark {
   found = @map.filter(mark => mark.tip == tip)
   expect found.map(mark => mark.tip) == [tip]
   found[0]
+}
+
+// The shape that's seen at this pixel of the map, and its color there.
+pub fn Picture.seen_at(self, at: (F64, F64)) -> (Mark, Text)? {
+  top = try @map.last_where(mark => mark.color_at(at) is not none)
+  (top, try top.color_at(at))
+}
+
+// The color in the middle of the legend's symbol for this meaning.
+pub fn Picture.legend_color(self, meaning: Str) -> Text {
+  row = @legend.find_where(mark => mark.words == meaning) else panic("the legend has the meaning")
+  @legend[row - 1].fill
 }
 
 // What the legend says beside the symbols that match.
