@@ -2,6 +2,7 @@ import ./model { Cell, Cells, at }
 import ./networks { Network, position, station_name }
 import ./picture { Mark, Picture }
 import ./places { Place }
+import ./scenes { Scene }
 
 fn named(name: Str, points: [Point]) -> List<Place> { points.map(point => Place { name, point }) }
 
@@ -199,5 +200,42 @@ test "a finely digitized fault reads red, amber, white, amber, red" {
   ] {
     marker = image.with_tip("Main, point {point}: depth {depth}, {standing}")
     expect image.seen_at(marker.points[0])?.1 == image.legend_color("Fault point, {standing}")
+  }
+}
+
+// Markers belong above those of a lower layer. Lines, outlines and the ground are in layer 0.
+fn layer(mark: Mark) -> Int {
+  if warning_level(mark) > 0 { return 2 + warning_level(mark) }
+  if mark.tip.ends_with(", safe") { return 1 }
+  if mark.tip == "" or mark.tip == "Safe ground" or mark.tip.starts_with("Depth ") { 0 } else { 2 }
+}
+
+// The pixels this far to each side of a marker's center.
+fn beside(marker: Mark, pixels: F64) -> List<(F64, F64)> {
+  (x, y) = marker.points[0]
+  [(x - pixels, y), (x + pixels, y), (x, y - pixels), (x, y + pixels)]
+}
+
+test "each fault point shows its standing's color, except under a marker that belongs above it" (
+  scene: Scene,
+) {
+  image = Picture.read(draw(scene.study()))
+  for standing in ["safe", "at risk", "outside"] {
+    for marker in image.map.filter(mark => mark.tip.ends_with(", {standing}")) {
+      for pixel in marker.points + beside(marker, 4.0) {
+        (top, color) = image.seen_at(pixel) else panic("the marker is drawn")
+        expect color == image.legend_color("Fault point, {standing}") or layer(top) > layer(marker)
+      }
+    }
+  }
+}
+
+test "an outline or another marker parts each fault point from the ground" (scene: Scene) {
+  image = Picture.read(draw(scene.study()))
+  for marker in image.map.filter(mark => mark.tip.contains(", point ")) {
+    for pixel in beside(marker, 5.0) {
+      (top, color) = image.seen_at(pixel) else panic("the outline is drawn")
+      expect color == shapes.fault_color or layer(top) > 0
+    }
   }
 }
