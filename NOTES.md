@@ -15,6 +15,7 @@ None.
 9. Raising N never gives a worse plan.
 10. With `--stretches`, every point of a fault is in just one stretch, in order, and has the depth and standing shown for that stretch. Rules 2 and 3 hold for each of its points, with the outages shown for the stretch.
 11. `--stretches` changes only the faults' tables of points.
+12. As drawn, each fault point shows the color of its standing, unless a marker that belongs above it covers it.
 
 ## Other rules
 - A station on a line counts on both of its sides. So a point on the hull's edge, or at a working station, is still surrounded, and a station at the point is in every one of its outages.

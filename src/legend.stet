@@ -20,7 +20,9 @@ pub fn draw(study: Study) -> List<Html> {
 
   if not study.faults.is_empty() {
     for standing in Standing.all {
-      add_row(edit rows, "Fault point, {standing.label}", at => shapes.fault_point(at, standing))
+      add_row(edit rows, "Fault point, {standing.label}", at => {
+        Html.join([shapes.fault_point_outline(at), shapes.fault_point(at, standing)])
+      })
     }
   }
 

@@ -23,6 +23,8 @@ pub fn draw(study: Study) -> Text {
     draw_grid(view),
     draw_regions(study, view),
     draw_fault_lines(study, view),
+    // All the outlines go under all the points, or those of close points would hide their colors.
+    draw_fault_point_outlines(study, view),
     draw_fault_points(study, view, :safe),
     draw_sites(study, view),
     draw_stations(study, view),
@@ -47,8 +49,11 @@ pub fn draw(study: Study) -> Text {
 }
 
 fn marked_points(study: Study) -> List<Point> {
-  fault_points = study.faults.flat_map(fault => fault.points.map(along => along.point))
-  places.points(study.stations) + places.points(study.sites) + fault_points
+  places.points(study.stations) + places.points(study.sites) + fault_points(study)
+}
+
+fn fault_points(study: Study) -> List<Point> {
+  study.faults.flat_map(fault => fault.points.map(along => along.point))
 }
 
 fn draw_grid(view: Viewport) -> List<Html> {
@@ -111,6 +116,10 @@ fn draw_fault_lines(study: Study, view: Viewport) -> List<Html> {
   study.faults.map(fault => {
     shapes.line(fault.points.map(along => view.pixel(along.point)), shapes.fault_color, 2.0)
   })
+}
+
+fn draw_fault_point_outlines(study: Study, view: Viewport) -> List<Html> {
+  fault_points(study).map(point => shapes.fault_point_outline(view.pixel(point)))
 }
 
 fn draw_fault_points(study: Study, view: Viewport, standing: Standing) -> List<Html> {

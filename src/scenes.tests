@@ -25,7 +25,9 @@ const fault_names = ["West", "E", "Little Rift Valley", "WOODMAN"]
 pub fn Scene.study(self) -> Study {
   var rows = List<Place>()
   for index, trace in @traces {
-    for (x, y) in trace.spots() { rows.push(Place { name: fault_names[index], point: at(x, y) }) }
+    for (x, y) in trace.spots() {
+      rows.push(Place { name: fault_names[index], point: at(x, y) })
+    }
   }
 
   // Two distant sites set the scale.

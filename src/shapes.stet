@@ -40,8 +40,11 @@ pub fn site(at: Pixel, is_highlighted: Bool) -> Html {
 }
 
 pub fn fault_point(at: Pixel, standing: Standing) -> Html {
-  circle(at, 5.0, standing_color(standing), fault_color)
+  circle(at, 4.5, standing_color(standing), "none")
 }
+
+// This goes under a fault point, and shows around its edge.
+pub fn fault_point_outline(at: Pixel) -> Html { circle(at, 5.5, fault_color, "none") }
 
 // These differ in lightness too, for readers who can't tell the hues apart.
 table standing_color(standing: Standing) -> Str {
