@@ -12,6 +12,7 @@ pub data Mark {
   stroke: Text,
   stroke_width: F64,
   words: Text,
+  anchor: Text,
   tip: Text,
 }
 
@@ -67,6 +68,65 @@ fn passes_left_of(at: (F64, F64), edge: Edge) -> Bool {
     and from.0 + (to.0 - from.0) * (at.1 - from.1) / (to.1 - from.1) < at.0
 }
 
+// The widths of ASCII's characters from the space on, in tenths of a pixel. They're for 12-pixel
+// DejaVu Sans, which is among the widest of the usual fonts.
+const letter_widths = [
+  38, 48, 55, 100, 76, 114, 94, 33, 47, 47, 60, 100, 38, 43, 38, 40, 76, 76, 76, 76, 76, 76, 76, 76,
+  76, 76, 40, 40, 100, 100, 100, 64, 120, 82, 82, 84, 92, 76, 69, 93, 90, 35, 35, 79, 67, 104, 90,
+  95, 72, 95, 83, 76, 73, 88, 82, 119, 82, 73, 82, 47, 40, 47, 100, 60, 60, 74, 76, 66, 76, 74, 42,
+  76, 76, 33, 33, 70, 33, 117, 76, 73, 76, 76, 49, 62, 47, 76, 71, 98, 71, 71, 63, 76, 40, 76, 100,
+]
+
+// The viewer chooses the font.
+pub table Font | scale: F64 {
+  wide         | 1.0
+  narrow       | 0.8
+}
+
+pub data Frame { left: F64, right: F64, top: F64, bottom: F64 }
+
+// The edges of these words.
+pub fn Mark.frame(self, font: Font) -> Frame {
+  width = font.scale * F64(@words.bytes.sum(letter => letter_widths[letter - ' '])) / 10.0
+  (x, baseline) = @points[0]
+  left = match @anchor {
+    "start" => x
+    "end" => x - width
+    else => x - width / 2.0
+  }
+
+  Frame { left, right: left + width, top: baseline - 11.2, bottom: baseline + 2.8 }
+}
+
+fn Frame.distance_to(self, at: (F64, F64)) -> F64 {
+  distance(at, (at.0.clamp(@left, @right), at.1.clamp(@top, @bottom)))
+}
+
+pub fn Frame.distance_to_marker(self, marker: Mark) -> F64 { @distance_to(marker.center()) }
+
+// Along an edge, the distance falls and then rises, so this closes in on its least by thirds.
+pub fn Frame.distance_to_line(self, line: Mark) -> F64 {
+  var least = F64.infinity()
+  for edge in line.edges() {
+    var from = edge.from, to = edge.to
+    while distance(from, to) > 0.001 {
+      (right, down) = ((to.0 - from.0) / 3.0, (to.1 - from.1) / 3.0)
+      first = (from.0 + right, from.1 + down)
+      second = (to.0 - right, to.1 - down)
+      if @distance_to(first) < @distance_to(second) { to = second } else { from = first }
+    }
+
+    least = min(least, @distance_to(from))
+  }
+
+  least
+}
+
+pub fn Mark.center(self) -> (F64, F64) {
+  count = F64(@points.size)
+  (@points.sum(at => at.0) / count, @points.sum(at => at.1) / count)
+}
+
 // The marks in the order that they're drawn.
 pub data Picture { map: List<Mark>, legend: List<Mark> }
 
@@ -95,6 +155,7 @@ fn read_mark(line: Str) -> Mark? {
     stroke: attribute(line, "stroke"),
     stroke_width: attribute(line, "stroke-width").to_float() else 1.0,
     words: if tag == "text" { line.trim_suffix("</text>").cut_last('>').1 else "" } else { "" },
+    anchor: attribute(line, "text-anchor"),
     tip: between(line, "<title>", "</title>"),
   }
 }
@@ -111,6 +172,21 @@ pub fn Picture.with_tip(self, tip: Str) -> Mark {
   found = @map.filter(mark => mark.tip == tip)
   expect found.map(mark => mark.tip) == [tip]
   found[0]
+}
+
+// The names of the faults, stations and sites. Unlike the grid's numbers, they have a halo.
+pub fn Picture.names(self) -> List<Mark> {
+  @map.filter(mark => mark.tag == "text" and mark.stroke == "white")
+}
+
+// The line that runs through a fault's points.
+pub fn Picture.line_of(self, fault: Str) -> Mark {
+  points = @map
+    .filter(mark => mark.tip.starts_with("{fault}, point "))
+    .sorted_by(mark => number(between(mark.tip, ", point ", ":")))
+    .map(mark => mark.center())
+  @map.first_where(mark => mark.tag == "polyline" and mark.tip == "" and mark.points == points)
+    else panic("a fault has a line")
 }
 
 // The shape that's seen at this pixel of the map, and its color there.
@@ -138,11 +214,7 @@ pub fn Picture.legend_for(self, matches: fn(Mark) -> Bool) -> List<Text> {
 // Expects one marker with this tip, which is centered on the point and has this meaning.
 pub fn Picture.expect_marker(self, tip: Str, point: Point, meaning: Str) {
   marker = @with_tip(tip)
-  count = F64(marker.points.size)
-  @expect_at(
-    [(marker.points.sum(at => at.0) / count, marker.points.sum(at => at.1) / count)],
-    [point],
-  )
+  @expect_at([marker.center()], [point])
   expect @legend_for(symbol => {
     symbol.points.size == marker.points.size
       and symbol.fill == marker.fill
