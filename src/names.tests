@@ -1,9 +1,10 @@
 // Where the names are on the map, as a reader would measure them.
 import ./map
 import ./model { at }
-import ./picture { Picture }
+import ./picture { Font, Mark, Picture }
 import ./places { Place }
 import ./plane { Point }
+import ./scenes { Scene }
 import ./study { Study }
 
 const hexagon = [at(0, 0), at(400, -100), at(800, 0), at(800, 400), at(400, 500), at(0, 400)]
@@ -33,6 +34,47 @@ test "a station's name doesn't run past a neighbor that's nearer to it" {
     own = frame.distance_to_marker(image.with_tip("Little Hill"))
     for other in image.map.filter(mark => mark.tip == "S") {
       expect own <= frame.distance_to_marker(other) + 1.0
+    }
+  }
+}
+
+test "a fault's name is nearer to its own line than to any other, and covers none" (scene: Scene) {
+  study = scene.study()
+  image = Picture.read(map.draw(study))
+  lines = Map.of(study.faults, fault => (fault.name, image.line_of(fault.name)))
+  for name in image.names() {
+    own_line = lines.get(name.words) else continue
+    for frame in Font.all.map(font => name.frame(font)) {
+      own = frame.distance_to_line(own_line)
+      for fault, line in lines {
+        if fault == name.words { continue }
+        expect frame.distance_to_line(line) > max(own, line.stroke_width / 2.0)
+      }
+    }
+  }
+}
+
+// Each station's and site's marker, by the name that the map gives it.
+fn markers_by_name(study: Study, image: Picture) -> Map<Text, Mark> {
+  var markers = Map.of(study.stations, station => (station.name, image.with_tip(station.name)))
+  for mark in image.map {
+    (site, some(details)) = mark.tip.cut_text(": rank ") else continue
+    markers["{details.cut(',').0}. {site}"] = mark
+  }
+
+  markers
+}
+
+test "a station's or site's name is no nearer to another, to within a pixel" (scene: Scene) {
+  study = scene.study()
+  image = Picture.read(map.draw(study))
+  markers = markers_by_name(study, image)
+  for name in image.names() {
+    if study.faults.any(fault => fault.name == name.words) { continue }
+    own_marker = markers.get(name.words) else panic("a name is of something on the map")
+    for frame in Font.all.map(font => name.frame(font)) {
+      own = frame.distance_to_marker(own_marker)
+      for _, marker in markers { expect own <= frame.distance_to_marker(marker) + 1.0 }
     }
   }
 }
