@@ -21,7 +21,8 @@ test "faults that start at one junction each have their name by their own line" 
   for (own, other) in [("West", "East"), ("East", "West")] {
     name = image.names().first_where(mark => mark.words == own) else panic("there's room")
     frame = name.frame(:wide)
-    expect frame.distance_to_line(image.line_of(own)) < frame.distance_to_line(image.line_of(other))
+    expect frame.distance_to_line(image.line_of(own).points)
+      < frame.distance_to_line(image.line_of(other).points)
   }
 }
 
@@ -45,10 +46,10 @@ test "a fault's name is nearer to its own line than to any other, and covers non
   for name in image.names() {
     own_line = lines.get(name.words) else continue
     for frame in Font.all.map(font => name.frame(font)) {
-      own = frame.distance_to_line(own_line)
+      own = frame.distance_to_line(own_line.points)
       for fault, line in lines {
         if fault == name.words { continue }
-        expect frame.distance_to_line(line) > max(own, line.stroke_width / 2.0)
+        expect frame.distance_to_line(line.points) > max(own, line.stroke_width / 2.0)
       }
     }
   }

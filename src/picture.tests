@@ -32,7 +32,7 @@ pub fn Mark.color_at(self, at: (F64, F64)) -> Text? {
     beyond = distance(at, @points[0]) - @radius
     (beyond.abs(), beyond < 0.0)
   } else {
-    edges = @edges()
+    edges = edges_through(if @tag == "polygon" { @points + [@points[0]] } else { @points })
     (
       edges.map(edge => distance_to_edge(at, edge)).min() else panic("a shape has a point"),
       edges.count(edge => passes_left_of(at, edge)) % 2 == 1,
@@ -45,10 +45,9 @@ pub fn Mark.color_at(self, at: (F64, F64)) -> Text? {
 
 data Edge { from: (F64, F64), to: (F64, F64) }
 
-// A polygon's last edge closes it, and a line's has no length.
-fn Mark.edges(self) -> List<Edge> {
-  end = @points[if @tag == "polygon" { 0 } else { @points.size - 1 }]
-  List.filled_by(@points.size, i => Edge { from: @points[i], to: @points.get(i + 1) else end })
+// From each point to the next. The last edge has no length.
+fn edges_through(points: [(F64, F64)]) -> List<Edge> {
+  List.filled_by(points.size, i => Edge { from: points[i], to: points.get(i + 1) else points[i] })
 }
 
 fn distance(a: (F64, F64), b: (F64, F64)) -> F64 { (a.0 - b.0).hypot(a.1 - b.1) }
@@ -105,9 +104,9 @@ fn Frame.distance_to(self, at: (F64, F64)) -> F64 {
 pub fn Frame.distance_to_marker(self, marker: Mark) -> F64 { @distance_to(marker.center()) }
 
 // Along an edge, the distance falls and then rises, so this closes in on its least by thirds.
-pub fn Frame.distance_to_line(self, line: Mark) -> F64 {
+pub fn Frame.distance_to_line(self, points: [(F64, F64)]) -> F64 {
   var least = F64.infinity()
-  for edge in line.edges() {
+  for edge in edges_through(points) {
     var from = edge.from, to = edge.to
     while distance(from, to) > 0.001 {
       (right, down) = ((to.0 - from.0) / 3.0, (to.1 - from.1) / 3.0)
