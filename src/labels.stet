@@ -1,5 +1,8 @@
-// Finds room for names on the map, so that none covers a marker or another name.
+// Finds room for names on the map, so that none covers a marker or another name, or could be taken
+// for the name of something else.
 import unicode
+import ./lines { Lines, Patch }
+import ./shapes { Anchor }
 import ./viewport { Pixel }
 
 // The viewer chooses the font, so these are estimates for 12-pixel text.
@@ -7,7 +10,22 @@ const char_width = 8.0
 const line_height = 14.0
 const marker_radius = 9.0
 
-data Patch { center: Pixel, half_width: F64, half_height: F64 }
+// From the middle of a marker to its name.
+const gap = marker_radius + 1.0
+
+// Distances that differ by less than this many pixels are the same.
+const tie = 0.25
+
+// A name's places beside a marker, best first, as steps to the right and down.
+const sides = [(1, 0), (-1, 0), (0, -1), (0, 1), (1, -1), (-1, -1), (1, 1), (-1, 1)]
+
+// A fault with the points of its line, or a station or a site with its one point.
+pub data Feature { name: Text, points: List<Pixel> }
+
+// A name could be taken for that of another feature of its kind.
+pub type Kind = fault | station_or_site
+
+pub data Label { name: Text, at: Pixel, anchor: Anchor }
 
 // The pixels in `left..right` and `top..bottom`.
 data Block { left: Int, right: Int, top: Int, bottom: Int }
@@ -25,25 +43,75 @@ pub fn Layout.new(width: F64, height: F64, markers: [Pixel]) -> Layout {
   layout
 }
 
-// Reserves room for a name beside its marker, and returns the middle of that room. Returns none if
-// every side of the marker is taken.
-pub fn Layout.place(edit self, name: Str, marker: Pixel) -> Pixel? {
-  half_width = F64(unicode.display_width(name)) * char_width / 2.0
-  half_height = line_height / 2.0
-  for (right, down) in [(1, 0), (-1, 0), (0, -1), (0, 1), (1, -1), (-1, -1), (1, 1), (-1, 1)] {
-    center = Pixel {
-      x: marker.x + F64(right) * (marker_radius + 1.0 + half_width),
-      y: marker.y + F64(down) * (marker_radius + 1.0 + half_height),
-    }
+// Reserves room for the names of all the features of one kind, in order, and leaves out those that
+// have no place.
+pub fn Layout.place_all(edit self, features: [Feature], kind: Kind) -> List<Label> {
+  all_lines = Lines(features.map(feature => feature.points[..]))
+  var placed = List<Label>()
+  for index, feature in features {
+    (label, room) = @find_place(feature, (patch, own_distance) => {
+      not all_lines.has_other_within(index, patch, kind.clearance(own_distance))
+    }) else continue
 
-    patch = Patch { center, half_width, half_height }
-    if @has_room_for(patch) {
-      @reserve(patch)
-      return center
-    }
+    @reserve(room)
+    placed.push(label)
+  }
+
+  placed
+}
+
+// How far the others must be from a name that's this far from its own feature.
+fn Kind.clearance(self, own_distance: F64) -> F64 {
+  match self {
+    :fault => max(own_distance + tie, shapes.fault_line_width)
+    :station_or_site => own_distance - tie  // Two may share a position, and both be named.
+  }
+}
+
+// `is_clear` is given the room that the name would need, and its distance from its own feature.
+fn Layout.find_place(self, feature: Feature, is_clear: fn(Patch, F64) -> Bool) -> (Label, Patch)? {
+  width = widest(feature.name)
+  own_line = Lines([feature.points[..]])
+  marker = feature.points[0]
+  for side in sides {
+    room = beside(marker, side, width)
+    if not @has_room_for(room) { continue }
+
+    // A narrow font may fill only half of the room.
+    own_distance = own_line.distance_to(beside(marker, side, width / 2.0), limit: 2.0 * gap)
+    if is_clear(room, own_distance) { return (Label(feature.name, room, side.0), room) }
   }
 
   none
+}
+
+fn beside(marker: Pixel, side: (Int, Int), width: F64) -> Patch {
+  (half_width, half_height) = (width / 2.0, line_height / 2.0)
+  center = Pixel {
+    x: marker.x + F64(side.0) * (gap + half_width),
+    y: marker.y + F64(side.1) * (gap + half_height),
+  }
+
+  Patch { center, half_width, half_height }
+}
+
+// The name is set against its marker's end of the room, so that it's as near in any font.
+fn Label.new(name: Str, room: Patch, right: Int) -> Label {
+  at = Pixel { ..room.center, x: room.center.x - F64(right) * room.half_width }
+  Label { name, at, anchor: if right > 0 { :start } else if right < 0 { :end } else { :middle } }
+}
+
+// Enough for the name in a wide font.
+fn widest(name: Str) -> F64 {
+  var width = F64(unicode.display_width(name)) * char_width
+  for letter in name.chars { width += extra_width(letter) }
+  width
+}
+
+table extra_width(letter: Char) -> F64 {
+  'M' or 'W' or 'm' or 'w' or '@' or '%'      => 4.0
+  'a'..='z' or '0'..='9' or ' ' or '.' or '-' => 0.0
+  else                                        => 2.0
 }
 
 fn Layout.has_room_for(self, patch: Patch) -> Bool {
@@ -79,9 +147,11 @@ fn nearest(pixels: F64) -> Int {
 test "names at one position take different sides, and stay in the picture" {
   marker = Pixel { x: 50.0, y: 10.0 }
   var layout = Layout(100.0, 20.0, [marker])
-  expect layout.place("AB", marker) == Pixel { x: 68.0, y: 10.0 }
-  expect layout.place("CD", marker) == Pixel { x: 32.0, y: 10.0 }
-  expect layout.place("EF", marker) is none
+  features = ["ab", "cd", "ef"].map(name => Feature { name, points: [marker] })
+  expect layout.place_all(features, :station_or_site) == [
+    Label { name: "ab", at: Pixel { x: 60.0, y: 10.0 }, anchor: :start },
+    Label { name: "cd", at: Pixel { x: 40.0, y: 10.0 }, anchor: :end },
+  ]
 }
 
 type Markers = List<(u8, u8)> where it.size <= 12
@@ -89,8 +159,15 @@ type Markers = List<(u8, u8)> where it.size <= 12
 test "a name covers no marker or other name, and a lone one is always placed" (given: Markers) {
   markers = given.map(((x, y)) => Pixel { x: F64(x) / 3.0, y: F64(y) / 3.0 })
   var layout = Layout(90.0, 90.0, markers), placed = List<Pixel>()
-  for marker in markers {
-    middle = layout.place("AB", marker) else continue
+  features = markers.map(marker => Feature { name: "ab", points: [marker] })
+  for label in layout.place_all(features, each(Kind.all)) {
+    to_middle = match label.anchor {
+      :start => 8.0
+      :middle => 0.0
+      :end => -8.0
+    }
+
+    middle = Pixel { ..label.at, x: label.at.x + to_middle }
     expect 8.0 <= middle.x <= 82.0 and 7.0 <= middle.y <= 83.0
 
     // A name is 16 by 14 and a marker's room is 18 by 18. They may share less than a pixel.

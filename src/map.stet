@@ -1,7 +1,7 @@
 // Draws a study as an SVG map.
 import markup
-import ./faults { Standing }
-import ./labels { Layout }
+import ./faults { Fault, Standing }
+import ./labels { Feature, Layout }
 import ./legend
 import ./places
 import ./plane { Point }
@@ -114,8 +114,12 @@ fn draw_flat(corners: [Pixel], color: Str, thickness: F64) -> Html {
 
 fn draw_fault_lines(study: Study, view: Viewport) -> List<Html> {
   study.faults.map(fault => {
-    shapes.line(fault.points.map(along => view.pixel(along.point)), shapes.fault_color, 2.0)
+    shapes.line(fault_pixels(fault, view), shapes.fault_color, shapes.fault_line_width)
   })
+}
+
+fn fault_pixels(fault: Fault, view: Viewport) -> List<Pixel> {
+  fault.points.map(along => view.pixel(along.point))
 }
 
 fn draw_fault_point_outlines(study: Study, view: Viewport) -> List<Html> {
@@ -182,18 +186,21 @@ fn draw_stations(study: Study, view: Viewport) -> List<Html> {
 
 // On a crowded map, the names that come first here get the room.
 fn draw_names(study: Study, view: Viewport) -> List<Html> {
-  var site_names = List<(Text, Point)>()
+  fault_lines =
+    study.faults.map(fault => Feature { name: fault.name, points: fault_pixels(fault, view) })
+  var markers = study.stations.map(station => {
+    Feature { name: station.name, points: [view.pixel(station.point)] }
+  })
+
   for index, prospect in study.ranking {
     site = study.sites[prospect.site]
-    site_names.push(("{index + 1}. {site.name}", site.point))
+    markers.push(Feature { name: "{index + 1}. {site.name}", points: [view.pixel(site.point)] })
   }
 
-  fault_names = study.faults.map(fault => (fault.name, fault.points[0].point))
-  station_names = study.stations.map(station => (station.name, station.point))
   var layout =
     Layout(viewport.width, view.height, marked_points(study).map(point => view.pixel(point)))
-  (fault_names + station_names + site_names).filter_map(((name, point)) => {
-    middle = try layout.place(name, view.pixel(point))
-    shapes.with_halo(shapes.text(name, middle, :middle))
+  fault_names = layout.place_all(fault_lines, :fault)
+  (fault_names + layout.place_all(markers, :station_or_site)).map(label => {
+    shapes.with_halo(shapes.text(label.name, label.at, label.anchor))
   })
 }

@@ -15,6 +15,8 @@ fn picture_of(stations: [Place], fault_rows: [Place]) -> Picture {
   Picture.read(map.draw(Study(named("S", hexagon) + stations, fault_rows, [], 1)))
 }
 
+fn shows(image: Picture, name: Str) -> Bool { image.names().any(mark => mark.words == name) }
+
 test "faults that start at one junction each have their name by their own line" {
   west = named("West", [at(400, 200), at(250, 200), at(-100, 200)])
   image = picture_of([], west + named("East", [at(400, 200), at(550, 200)]))
@@ -26,17 +28,11 @@ test "faults that start at one junction each have their name by their own line" 
   }
 }
 
-test "a station's name doesn't run past a neighbor that's nearer to it" {
-  // Others take the room straight to each side of Little Hill.
+test "a station's name is left off if all the room for it is nearer to a neighbor" {
+  little_hill = named("Little Hill", [at(400, 200)])
   others = named("S", [at(430, 200), at(370, 200), at(400, 170), at(385, 220)])
-  image = picture_of(named("Little Hill", [at(400, 200)]) + others, [])
-  for name in image.names().filter(mark => mark.words == "Little Hill") {
-    frame = name.frame(:wide)
-    own = frame.distance_to_marker(image.with_tip("Little Hill"))
-    for other in image.map.filter(mark => mark.tip == "S") {
-      expect own <= frame.distance_to_marker(other) + 1.0
-    }
-  }
+  expect not shows(picture_of(little_hill + others, []), "Little Hill")
+  expect shows(picture_of(little_hill + others[1..], []), "Little Hill")
 }
 
 test "a fault's name is nearer to its own line than to any other, and covers none" (scene: Scene) {

@@ -6,6 +6,7 @@ import ./viewport { Pixel }
 pub const ink = "#1c2733"
 pub const fault_color = "#8c2d19"
 pub const safe_color = "#0a7a3d"
+pub const fault_line_width = 2.0
 
 pub type Anchor = start | middle | end
 
