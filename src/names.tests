@@ -75,3 +75,9 @@ test "a station's or site's name is no nearer to another, to within a pixel" (sc
     }
   }
 }
+
+test "a fault that starts among stations is named further along" {
+  crowd = named("S", [at(385, 185), at(415, 185), at(415, 215), at(385, 215)])
+  long = named("Long", [at(400, 200), at(700, 200), at(900, 200)])
+  expect shows(picture_of(crowd, long), "Long")
+}
