@@ -1,7 +1,7 @@
 // Where the names are on the map, as a reader would measure them.
 import ./map
 import ./model { at }
-import ./picture { Font, Mark, Picture }
+import ./picture { Font, Frame, Mark, Picture }
 import ./places { Place }
 import ./plane { Point }
 import ./scenes { Scene }
@@ -80,4 +80,39 @@ test "a fault that starts among stations is named further along" {
   crowd = named("S", [at(385, 185), at(415, 185), at(415, 215), at(385, 215)])
   long = named("Long", [at(400, 200), at(700, 200), at(900, 200)])
   expect shows(picture_of(crowd, long), "Long")
+}
+
+// This leaves a name room in any font: 8 pixels for a small letter, and 12 for a wide one.
+fn ample_width(name: Str) -> F64 {
+  F64(name.bytes.sum(letter => if letter is 'A'..='Z' | 'm' | 'w' { 12 } else { 8 }))
+}
+
+const sides = [(-1, -1), (0, -1), (1, -1), (-1, 0), (1, 0), (-1, 1), (0, 1), (1, 1)]
+
+fn beside(point: (F64, F64), side: (Int, Int), width: F64) -> Frame {
+  center = (point.0 + F64(side.0) * (10.0 + width / 2.0), point.1 + F64(side.1) * 17.0)
+  Frame.around(center, width, 14.0)
+}
+
+test "a fault is named if there's a place for it beside any of its points" (scene: Scene) {
+  study = scene.study()
+  image = Picture.read(map.draw(study))
+  lines = Map.of(study.faults, fault => (fault.name, image.line_of(fault.name).points))
+  centers =
+    markers_by_name(study, image).map((_, marker) => marker.center()) + lines.values().join([])
+  taken = centers.map(center => Frame.around(center, 18.1, 18.1))
+    + image.names().map(name => name.frame_of_width(ample_width(name.words)))
+  for fault, own_line in lines {
+    other_lines = lines.filter((name, _) => name != fault).values()
+    has_place = own_line.any(point => sides.any(side => {
+      room = beside(point, side, ample_width(fault))
+      if not image.has_inside(room) or taken.any(frame => frame.overlaps(room)) { return false }
+
+      // The place has to do in a narrow font too, which may keep the name further from its line.
+      own = beside(point, side, 4.0 * F64(fault.size)).distance_to_line(own_line)
+      other_lines.all(line => room.distance_to_line(line) > max(own + 1.0, 2.0))
+    }))
+
+    expect shows(image, fault) or not has_place
+  }
 }

@@ -86,7 +86,10 @@ pub data Frame { left: F64, right: F64, top: F64, bottom: F64 }
 
 // The edges of these words.
 pub fn Mark.frame(self, font: Font) -> Frame {
-  width = font.scale * F64(@words.bytes.sum(letter => letter_widths[letter - ' '])) / 10.0
+  @frame_of_width(font.scale * F64(@words.bytes.sum(letter => letter_widths[letter - ' '])) / 10.0)
+}
+
+pub fn Mark.frame_of_width(self, width: F64) -> Frame {
   (x, baseline) = @points[0]
   left = match @anchor {
     "start" => x
@@ -95,6 +98,15 @@ pub fn Mark.frame(self, font: Font) -> Frame {
   }
 
   Frame { left, right: left + width, top: baseline - 11.2, bottom: baseline + 2.8 }
+}
+
+pub fn Frame.around(center: (F64, F64), width: F64, height: F64) -> Frame {
+  (left, top) = (center.0 - width / 2.0, center.1 - height / 2.0)
+  Frame { left, right: left + width, top, bottom: top + height }
+}
+
+pub fn Frame.overlaps(self, other: Frame) -> Bool {
+  @left < other.right and other.left < @right and @top < other.bottom and other.top < @bottom
 }
 
 fn Frame.distance_to(self, at: (F64, F64)) -> F64 {
@@ -176,6 +188,13 @@ pub fn Picture.with_tip(self, tip: Str) -> Mark {
 // The names of the faults, stations and sites. Unlike the grid's numbers, they have a halo.
 pub fn Picture.names(self) -> List<Mark> {
   @map.filter(mark => mark.tag == "text" and mark.stroke == "white")
+}
+
+// The map's border is its first polygon.
+pub fn Picture.has_inside(self, frame: Frame) -> Bool {
+  border = @map.first_where(mark => mark.tag == "polygon") else panic("the map has a border")
+  (right, bottom) = border.points[2]
+  frame.left >= 0.0 and frame.right <= right and frame.top >= 0.0 and frame.bottom <= bottom
 }
 
 // The line that runs through a fault's points.
