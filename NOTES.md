@@ -16,7 +16,7 @@ None.
 10. With `--stretches`, every point of a fault is in just one stretch, in order, and has the depth and standing shown for that stretch. Rules 2 and 3 hold for each of its points, with the outages shown for the stretch.
 11. `--stretches` changes only the faults' tables of points.
 12. As drawn, each fault point shows the color of its standing, unless a marker that belongs above it covers it.
-13. No name on the map is nearer to another of its kind than to the thing that it names.
+13. No name on the map is nearer to another of its kind than to the thing that it names, and a fault with room for its name has it.
 
 ## Other rules
 - A station on a line counts on both of its sides. So a point on the hull's edge, or at a working station, is still surrounded, and a station at the point is in every one of its outages.
@@ -41,4 +41,5 @@ None.
 - Where markers overlap, fault points that are outside go on top, then those at risk, stations, sites and safe fault points. Among sites, the highlighted ones go on top, and a plan's earlier steps over its later ones.
 - With `--build`, the legend lists `Planned site` even if the plan is empty.
 - A fault's name is nearer to its own line than to any other fault's, and covers none of theirs, so two faults on just the same line aren't named. A station's or site's name is no nearer to another station or site than to its own, so two at one position can both be named. That's measured from the name's nearest edge, to within a pixel.
+- A fault's name goes beside the first of its points that has such a place, in any usual font. Faults get their room first, in the report's order, then stations, then sites by rank.
 - A crowded map draws every marker, but leaves off a name that has no such place.

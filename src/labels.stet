@@ -72,14 +72,18 @@ fn Kind.clearance(self, own_distance: F64) -> F64 {
 fn Layout.find_place(self, feature: Feature, is_clear: fn(Patch, F64) -> Bool) -> (Label, Patch)? {
   width = widest(feature.name)
   own_line = Lines([feature.points[..]])
-  marker = feature.points[0]
-  for side in sides {
-    room = beside(marker, side, width)
-    if not @has_room_for(room) { continue }
 
-    // A narrow font may fill only half of the room.
-    own_distance = own_line.distance_to(beside(marker, side, width / 2.0), limit: 2.0 * gap)
-    if is_clear(room, own_distance) { return (Label(feature.name, room, side.0), room) }
+  // Neighbors that are all but at one position have the same places.
+  for alike in feature.points.chunks_by(at => (nearest(at.x / tie), nearest(at.y / tie))) {
+    marker = alike[0]
+    for side in sides {
+      room = beside(marker, side, width)
+      if not @has_room_for(room) { continue }
+
+      // A narrow font may fill only half of the room.
+      own_distance = own_line.distance_to(beside(marker, side, width / 2.0), limit: 2.0 * gap)
+      if is_clear(room, own_distance) { return (Label(feature.name, room, side.0), room) }
+    }
   }
 
   none

@@ -27,6 +27,19 @@ expect_quick_map --faults grid.csv
 sed 's/^P[^,]*/Main/' grid.csv > long.csv
 expect_quick_map --faults long.csv
 
+# Here names have room, but nearly every place is as near to another fault: along two faults on one
+# line, and at the ends of many that are side by side.
+awk 'BEGIN {
+  print "name,x,y"
+  for (i = 0; i < 245000; i++) printf "A,%.4f,300\nB,%.4f,300\n", i / 350, i / 350
+}' > twins.csv
+expect_quick_map --faults twins.csv
+awk 'BEGIN {
+  print "name,x,y"
+  for (i = 0; i < 245000; i++) printf "P%d,%.3f,100\nP%d,%.3f,500\n", i, i / 1000, i, i / 1000 + 400
+}' > parallel.csv
+expect_quick_map --faults parallel.csv
+
 # With just one far station, that whole fault is outside, and so is one stretch.
 timeout 60 "$PROGRAM" far.csv --faults long.csv --stretches > out \
   || { echo "no report by stretches within a minute"; exit 1; }
