@@ -6,7 +6,6 @@ import ./shapes { Anchor }
 import ./viewport { Pixel }
 
 // The viewer chooses the font, so these are estimates for 12-pixel text.
-const char_width = 8.0
 const line_height = 14.0
 const marker_radius = 9.0
 
@@ -105,17 +104,22 @@ fn Label.new(name: Str, room: Patch, right: Int) -> Label {
   Label { name, at, anchor: if right > 0 { :start } else if right < 0 { :end } else { :middle } }
 }
 
-// Enough for the name in a wide font.
+// Enough for the name in a wide font, and little more, or it would lose places where it fits.
 fn widest(name: Str) -> F64 {
-  var width = F64(unicode.display_width(name)) * char_width
-  for letter in name.chars { width += extra_width(letter) }
+  var width = 0.0
+  for letter in name.chars { width += letter_width(letter) }
   width
 }
 
-table extra_width(letter: Char) -> F64 {
-  'M' or 'W' or 'm' or 'w' or '@' or '%'      => 4.0
-  'a'..='z' or '0'..='9' or ' ' or '.' or '-' => 0.0
-  else                                        => 2.0
+fn letter_width(letter: Char) -> F64 {
+  match letter {
+    'i' | 'j' | 'l' | 'I' | 'J' | ' ' | '.' | ',' | '\'' | ':' | ';' | '/' | '|' => 4.0
+    'f' | 'r' | 't' | '-' | '(' | ')' | '[' | ']' | '!' => 5.0
+    'm' | 'w' | 'M' | 'W' | '@' | '%' => 12.0
+    'a'..='z' | '0'..='9' => 8.0
+    'A'..='Z' => 9.5
+    else => F64(unicode.char_width(letter)) * if unicode.is_upper(letter) { 13.0 } else { 9.5 }
+  }
 }
 
 fn Layout.has_room_for(self, patch: Patch) -> Bool {

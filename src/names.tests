@@ -82,10 +82,8 @@ test "a fault that starts among stations is named further along" {
   expect shows(picture_of(crowd, long), "Long")
 }
 
-// This leaves a name room in any font: 8 pixels for a small letter, and 12 for a wide one.
-fn ample_width(name: Str) -> F64 {
-  F64(name.bytes.sum(letter => if letter is 'A'..='Z' | 'm' | 'w' { 12 } else { 8 }))
-}
+// The map may ask for up to 2 pixels a letter more than a wide font needs.
+fn ample_width(name: Str) -> F64 { Font.wide.width(name) + 2.0 * F64(name.size) }
 
 const sides = [(-1, -1), (0, -1), (1, -1), (-1, 0), (1, 0), (-1, 1), (0, 1), (1, 1)]
 
@@ -109,7 +107,7 @@ test "a fault is named if there's a place for it beside any of its points" (scen
       if not image.has_inside(room) or taken.any(frame => frame.overlaps(room)) { return false }
 
       // The place has to do in a narrow font too, which may keep the name further from its line.
-      own = beside(point, side, 4.0 * F64(fault.size)).distance_to_line(own_line)
+      own = beside(point, side, Font.wide.width(fault) / 2.0).distance_to_line(own_line)
       other_lines.all(line => room.distance_to_line(line) > max(own + 1.0, 2.0))
     }))
 

@@ -84,10 +84,12 @@ pub table Font | scale: F64 {
 
 pub data Frame { left: F64, right: F64, top: F64, bottom: F64 }
 
-// The edges of these words.
-pub fn Mark.frame(self, font: Font) -> Frame {
-  @frame_of_width(font.scale * F64(@words.bytes.sum(letter => letter_widths[letter - ' '])) / 10.0)
+pub fn Font.width(self, words: Str) -> F64 {
+  @scale * F64(words.bytes.sum(letter => letter_widths[letter - ' '])) / 10.0
 }
+
+// The edges of these words.
+pub fn Mark.frame(self, font: Font) -> Frame { @frame_of_width(font.width(@words)) }
 
 pub fn Mark.frame_of_width(self, width: F64) -> Frame {
   (x, baseline) = @points[0]
