@@ -28,3 +28,25 @@ test "depths match measuring again after each site, at any scale" (
   (points, sites) = (model.place_all(point_cells, scale), model.place_all(site_cells, scale))
   expect_depths_from(Forecast(stations, points, sites, sites.size), cells, point_cells, site_cells)
 }
+
+// Every set that's tried pays for each half turn that's kept. A line through a point can only part
+// n sites in 2n ways, so there's no call for more, however many stations there are.
+fn expect_few_half_turns(forecast: Forecast) {
+  site = forecast.built.size
+  if site == forecast.sites.size or forecast.room < 3 { return }
+  for weakness in forecast.weaknesses {
+    expect weakness.half_turns.size <= 2 * (forecast.sites.size - site)
+  }
+
+  expect_few_half_turns(forecast.with_site(site, forecast.room - 1))
+}
+
+test "with room for several more sites, the work goes by the sites and not the stations" (
+  cells: List<Cell>,
+  point_cells: Cells,
+  site_cells: Cells,
+) {
+  stations = model.place_all(cells)
+  (points, sites) = (model.place_all(point_cells), model.place_all(site_cells))
+  expect_few_half_turns(Forecast(stations, points, sites, each(3, 9)))
+}
