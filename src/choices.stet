@@ -146,7 +146,7 @@ fn Planner.best_superset(self, built: [Size], ahead: Forecast) -> Choice {
   proved require ahead.room > 0
   claim is_best_from(self, built, built.size + ahead.room, result)
 
-  first = if built.last() is some(last) { last + 1 } else { 0 }
+  first = ahead.next_site
   var found = parallel.filled_by(@sites.size - first, skipped => {
     site = first + skipped
     room = min(ahead.room, @sites.size - site) - 1

@@ -2,6 +2,7 @@
 //
 // A point's depth is the least count of any half turn that starts just past a station. One more
 // station raises it by at most 1, so only the half turns that are nearly the emptiest can matter.
+// Nor does one that's never emptier than some other, whichever of the sites are built.
 import parallel
 import ./fan { Fan, half_turn_count }
 import ./plane { Offset, Point }
@@ -10,24 +11,31 @@ import ./terms
 
 part proofs/forecast
 
+// With less room than this, too few sets follow to repay comparing the half turns with each other.
+const room_to_compare = 3
+
 pub type Forecast {
   pub readonly stations: [Point],
   pub readonly fault_points: [Point],
   pub readonly sites: [Point],
   pub readonly built: List<Point>,
   pub readonly room: Size,  // How many more sites may be built.
+  // Sites are built in their order, so those before this one can't be.
+  pub readonly next_site: Size,
   // How many of today's stations are in the half turn just past each site, at each fault point.
   counts_today: Frozen<List<List<Size>>>,
   weaknesses: List<Weakness>,
 }
   claim @counts_today.size == @sites.size and @weaknesses.size == @fault_points.size
+  claim @next_site <= @sites.size
   claim every site, counts in @counts_today {
     counts.size == @fault_points.size and every i, point in @fault_points {
       is_count_past(@stations, point, @sites[site], counts[i])
     }
   }
   claim every i, weakness in @weaknesses {
-    weakness.point == @fault_points[i] and is_weakness(@stations + @built, @room, weakness)
+    weakness.point == @fault_points[i]
+      and is_weakness(@stations + @built, @sites[@next_site..], @room, weakness)
   }
 
 // A fault point, with the half turns that could be its emptiest before the room runs out.
@@ -43,18 +51,19 @@ pub fn Forecast.new(
   claim result.stations == stations
     and result.fault_points == fault_points
     and result.sites == sites
-  claim result.built.is_empty() and result.room == room
+  claim result.built.is_empty() and result.room == room and result.next_site == 0
 
   // The counts are found by point, but read many times over by site.
   by_point = parallel.map(fault_points, point => counts_past(stations, point, sites))
   counts = parallel.filled_by(sites.size, site => by_point.map(row => row[site]))
-  weaknesses = parallel.map(fault_points, point => Weakness(stations, point, room))
+  weaknesses = parallel.map(fault_points, point => Weakness(stations, point, sites, room))
   Forecast {
     stations,
     fault_points,
     sites,
     built: [],
     room,
+    next_site: 0,
     counts_today: Frozen.of(counts),
     weaknesses,
   }
@@ -77,7 +86,7 @@ pub fn Forecast.depths(self) -> List<Size> {
 
 // The depths if one more site were built. This is much quicker than `with_site`.
 pub fn Forecast.depths_with(self, site: Size) -> List<Size> {
-  require site < @sites.size, @room > 0
+  require @next_site <= site < @sites.size, @room > 0
   claim terms.are_depths(@stations + @built + [@sites[site]], @fault_points, result)
 
   List.filled_by(@weaknesses.size, i => {
@@ -87,21 +96,25 @@ pub fn Forecast.depths_with(self, site: Size) -> List<Size> {
 
 // The forecast once a site is built, with room for so many more.
 pub fn Forecast.with_site(self, site: Size, room: Size) -> Forecast {
-  require site < @sites.size, room < @room
+  require @next_site <= site < @sites.size, room < @room
   claim result.stations == @stations
     and result.fault_points == @fault_points
     and result.sites == @sites
-  claim result.built == @built + [@sites[site]] and result.room == room
+  claim result.built == @built + [@sites[site]]
+    and result.room == room
+    and result.next_site == site + 1
 
+  later = @sites[site + 1..]
   weaknesses = List.filled_by(@weaknesses.size, i => {
-    @weaknesses[i].with_site(@stations, @built, @sites[site], @counts_today[site][i], room)
+    proof fewer_sites(@stations + @built, @sites, @next_site, site, @room, room, @weaknesses[i])
+    @weaknesses[i].with_site(@stations, @built, @sites[site], @counts_today[site][i], later, room)
   })
 
-  Forecast { ..self, built: @built + [@sites[site]], room, weaknesses }
+  Forecast { ..self, built: @built + [@sites[site]], room, next_site: site + 1, weaknesses }
 }
 
-fn Weakness.new(stations: [Point], point: Point, room: Size) -> Weakness {
-  claim result.point == point and is_weakness(stations, room, result)
+fn Weakness.new(stations: [Point], point: Point, sites: [Point], room: Size) -> Weakness {
+  claim result.point == point and is_weakness(stations, sites, room, result)
 
   today = Survey(stations, point)
   var half_turns =
@@ -109,15 +122,53 @@ fn Weakness.new(stations: [Point], point: Point, room: Size) -> Weakness {
   prove every i, spoke in today.fan.spokes { half_turns[i].start == spoke }
   prove every station in stations { station == point or today.fan.spokes.has(point.to(station)) }
   proof all_starts(stations, point, today.fan.spokes, half_turns)
-  keep_below(edit half_turns, today.depth + room)
+  proof stand_ins_are_enough(stations, point, sites, today.depth + room, half_turns)
+  keep_needed(edit half_turns, point, sites, today.depth, room)
   Weakness { point, depth: today.depth, half_turns }
 }
 
-fn keep_below(edit half_turns: List<HalfTurn>, limit: Int) {
-  claim every turn in half_turns { (old half_turns).has(turn) }
-  claim every turn in old half_turns { turn.count >= limit or has_start(half_turns, turn.start) }
+fn keep_needed(
+  edit half_turns: List<HalfTurn>,
+  point: Point,
+  sites: [Point],
+  depth: Size,
+  room: Size,
+) {
+  claim are_stand_ins(half_turns, point, sites, depth + room, old half_turns)
 
-  half_turns.retain(turn => turn.count < limit)
+  half_turns.retain(turn => turn.count < depth + room)
+  if room >= room_to_compare { half_turns = stand_ins(half_turns, point, sites) }
+}
+
+// Those of the half turns that stand in for them all. There are at most two for each site.
+fn stand_ins(half_turns: [HalfTurn], point: Point, sites: [Point]) -> List<HalfTurn> {
+  claim every turn in result { half_turns.has(turn) }
+  claim every turn in half_turns { has_stand_in(result, point, sites, turn.start, turn.count) }
+
+  var kept = List<HalfTurn>()
+  for done, turn in half_turns {
+    invariant every other in kept { half_turns.has(other) }
+    invariant every seen in half_turns[..done] {
+      has_stand_in(kept, point, sites, seen.start, seen.count)
+    }
+
+    // They come mostly in order of angle, so the last that was kept is the likeliest.
+    if kept.last_where(other => other.stands_in_for(turn, point, sites)) is none {
+      kept.retain(other => not turn.stands_in_for(other, point, sites))
+      kept.push(turn)
+    }
+  }
+
+  kept
+}
+
+// Whether this half turn stays at least as empty as the other, whichever of the sites are built.
+fn HalfTurn.stands_in_for(self, other: HalfTurn, point: Point, sites: [Point]) -> Bool {
+  claim result == is_stand_in(self, point, sites, other.start, other.count)
+
+  @count <= other.count and sites.all(site => {
+    other.start.half_turn_has(point.to(site)) or not @start.half_turn_has(point.to(site))
+  })
 }
 
 fn Weakness.depth_with(
@@ -127,7 +178,7 @@ fn Weakness.depth_with(
   site: Point,
   count_today: Size,
 ) -> Size {
-  proved require is_weakness(stations + built, 1, self)
+  proved require is_weakness(stations + built, [site], 1, self)
   proved require is_count_past(stations, @point, site, count_today)
   claim result == terms.depth(stations + built + [site], @point)
 
@@ -155,11 +206,12 @@ fn Weakness.with_site(
   built: [Point],
   site: Point,
   count_today: Size,
+  later: [Point],
   room: Size,
 ) -> Weakness {
-  proved require is_weakness(stations + built, room + 1, self)
+  proved require is_weakness(stations + built, [site] + later, room + 1, self)
   proved require is_count_past(stations, @point, site, count_today)
-  claim result.point == @point and is_weakness(stations + built + [site], room, result)
+  claim result.point == @point and is_weakness(stations + built + [site], later, room, result)
 
   spoke = @point.to(site)
   depth = @depth_with(stations, built, site, count_today)
@@ -181,8 +233,9 @@ fn Weakness.with_site(
   prove every i, turn in @half_turns { half_turns[i].start == turn.start }
   prove every turn in @half_turns { has_start(half_turns, turn.start) }
   prove spoke.is_zero() or half_turns[@half_turns.size].start == spoke
-  proof starts_carry_over(stations + built, self, site, room, depth, half_turns)
-  keep_below(edit half_turns, depth + room)
+  proof starts_carry_over(stations + built, self, site, later, room, depth, half_turns)
+  proof stand_ins_are_enough(stations + built + [site], @point, later, depth + room, half_turns)
+  keep_needed(edit half_turns, @point, later, depth, room)
   Weakness { point: @point, depth, half_turns }
 }
 

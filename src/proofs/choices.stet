@@ -11,6 +11,7 @@ spec fn is_forecast_for(planner: Planner, built: [Size], ahead: Forecast) -> Boo
     and ahead.fault_points == planner.fault_points
     and ahead.sites == planner.sites
     and ahead.built == planner.positions(built)
+    and ahead.next_site == if built.last() is some(last) { last + 1 } else { 0 }
 }
 
 // Whether no rising set within the limit that starts with the built sites beats the choice.

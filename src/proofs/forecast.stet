@@ -9,11 +9,12 @@ spec fn are_counts_past(stations: [Point], point: Point, sites: [Point], counts:
     and every i, site in sites { is_count_past(stations, point, site, counts[i]) }
 }
 
-// Whether the depth and the counts are true, and no half turn is missing that could yet matter.
-spec fn is_weakness(network: [Point], room: Int, weakness: Weakness) -> Bool {
+// Whether the depth and the counts are true, and every half turn that could yet matter has a
+// stand-in, so long as only these sites are built.
+spec fn is_weakness(network: [Point], sites: [Point], room: Int, weakness: Weakness) -> Bool {
   weakness.depth == terms.depth(network, weakness.point)
     and are_counted(network, weakness.point, weakness.half_turns)
-    and has_all_below(network, weakness.point, weakness.depth + room, weakness.half_turns)
+    and has_all_below(network, weakness.point, sites, weakness.depth + room, weakness.half_turns)
 }
 
 spec fn are_counted(network: [Point], point: Point, half_turns: [HalfTurn]) -> Bool {
@@ -22,11 +23,53 @@ spec fn are_counted(network: [Point], point: Point, half_turns: [HalfTurn]) -> B
   }
 }
 
-spec fn has_all_below(network: [Point], point: Point, limit: Int, half_turns: [HalfTurn]) -> Bool {
+spec fn has_all_below(
+  network: [Point],
+  point: Point,
+  sites: [Point],
+  limit: Int,
+  half_turns: [HalfTurn],
+) -> Bool {
   every station in network {
+    count = half_turn_count(network, point, point.to(station))
     station == point
-      or half_turn_count(network, point, point.to(station)) >= limit
-      or has_start(half_turns, point.to(station))
+      or count >= limit
+      or has_stand_in(half_turns, point, sites, point.to(station), count)
+  }
+}
+
+spec fn is_stand_in(
+  turn: HalfTurn,
+  point: Point,
+  sites: [Point],
+  start: Offset,
+  count: Int,
+) -> Bool {
+  turn.count <= count and every site in sites {
+    if turn.start.half_turn_has(point.to(site)) { start.half_turn_has(point.to(site)) }
+  }
+}
+
+spec fn has_stand_in(
+  half_turns: [HalfTurn],
+  point: Point,
+  sites: [Point],
+  start: Offset,
+  count: Int,
+) -> Bool {
+  any turn in half_turns { is_stand_in(turn, point, sites, start, count) }
+}
+
+// Whether these are some of the half turns, and stand in for all that are below the limit.
+spec fn are_stand_ins(
+  kept: [HalfTurn],
+  point: Point,
+  sites: [Point],
+  limit: Int,
+  all: [HalfTurn],
+) -> Bool {
+  (every turn in kept { all.has(turn) }) and every turn in all {
+    turn.count >= limit or has_stand_in(kept, point, sites, turn.start, turn.count)
   }
 }
 
@@ -37,7 +80,7 @@ spec fn has_start(half_turns: [HalfTurn], start: Offset) -> Bool {
 proof fn site_deepens(network: [Point], weakness: Weakness, site: Point) {
   spec point = weakness.point
 
-  require is_weakness(network, 1, weakness)
+  require is_weakness(network, [site], 1, weakness)
   require every turn in weakness.half_turns {
     turn.count != weakness.depth or turn.start.half_turn_has(point.to(site))
   }
@@ -63,18 +106,49 @@ proof fn all_starts(stations: [Point], point: Point, spokes: [Offset], half_turn
 }
 
 // Counts only rise, and the depth rises by no more than the room falls. So a half turn that was
-// dropped never matters again.
+// dropped never matters again. A stand-in only gains the site if the half turn that it's for does.
 proof fn starts_carry_over(
   network: [Point],
   before: Weakness,
   site: Point,
+  later: [Point],
   room: Int,
   depth: Int,
   half_turns: [HalfTurn],
 ) {
-  require has_all_below(network, before.point, before.depth + room + 1, before.half_turns),
-    depth <= before.depth + 1
+  require is_weakness(network, [site] + later, room + 1, before), depth <= before.depth + 1
+  require are_counted(network + [site], before.point, half_turns)
   require every turn in before.half_turns { has_start(half_turns, turn.start) }
   require site == before.point or has_start(half_turns, before.point.to(site))
-  claim has_all_below(network + [site], before.point, depth + room, half_turns)
+  claim has_all_below(network + [site], before.point, later, depth + room, half_turns)
+}
+
+// A stand-in's own stand-in does as well.
+proof fn stand_ins_are_enough(
+  network: [Point],
+  point: Point,
+  sites: [Point],
+  limit: Int,
+  all: [HalfTurn],
+) {
+  require are_counted(network, point, all), has_all_below(network, point, sites, limit, all)
+  claim every kept: List<HalfTurn> {
+    if are_stand_ins(kept, point, sites, limit, all) {
+      are_counted(network, point, kept) and has_all_below(network, point, sites, limit, kept)
+    }
+  }
+}
+
+proof fn fewer_sites(
+  network: [Point],
+  sites: [Point],
+  first: Int,
+  site: Int,
+  room: Int,
+  left: Int,
+  weakness: Weakness,
+) {
+  require 0 <= first <= site < sites.size, left < room
+  require is_weakness(network, sites[first..], room, weakness)
+  claim is_weakness(network, [sites[site]] + sites[site + 1..], left + 1, weakness)
 }
