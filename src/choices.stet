@@ -129,8 +129,13 @@ pub fn Planner.best_set(self, limit: Size) -> Choice {
   claim @is_unbeaten(result.sites, limit)
 
   if limit >= 2 {
-    best = @best_superset([], Forecast(@stations, @fault_points, @sites, limit))
-    proof rising_sets_are_enough(self, best, limit)
+    ahead = Forecast(@stations, @fault_points, @sites, limit)
+    deciding = @deciding_points(ahead.depths(), limit)
+    points = deciding.map(i => @fault_points[i])
+    narrowed = Planner { ..self, fault_points: points }
+    best = narrowed.best_superset([], ahead.only_for(deciding, points))
+    proof rising_sets_are_enough(narrowed, best, limit)
+    proof deciding_points_are_enough(self, narrowed, best, limit)
     return best
   }
 
@@ -138,6 +143,26 @@ pub fn Planner.best_set(self, limit: Size) -> Choice {
   depths = parallel.map(@fault_points, point => Survey(@stations, point).depth)
   proof one_step_is_best(self, limit)
   @extended(@choice([], depths), limit)
+}
+
+// The positions of the fault points that can count in the figures for a set of up to `limit` sites.
+// The others are safe, and too deep ever to be the worst, since a site adds at most 1 to a depth.
+fn Planner.deciding_points(self, depths: [Size], limit: Size) -> List<Size> {
+  proved require terms.are_depths(@stations, @fault_points, depths)
+  claim every i in result { i < @fault_points.size }
+  claim result.map(i => @fault_points[i]) == points_that_decide(self, limit)
+
+  deepest = max(Outcome(depths, @failures).worst_depth + limit, @failures)
+  var deciding = List<Size>()
+  for done, depth in depths {
+    invariant every i in deciding { i < @fault_points.size }
+    invariant deciding.map(i => @fault_points[i])
+      == no_deeper_than(@stations, @fault_points[..done], deepest)
+
+    if depth <= deepest { deciding.push(done) }
+  }
+
+  deciding
 }
 
 // The best set that has the built sites, and any that rank below them all, within the room left.

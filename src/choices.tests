@@ -27,3 +27,16 @@ test "the best set, and the sites added to it, match a plain planner's" (case: C
     expect_choice(case, planner.extended(best, limit + 2), case.extended(best.sites, limit + 2))
   }
 }
+
+test "a point is left out of the search only if it's safe and can't become the worst" {
+  // The first point has depth 0, and each site deepens it. The others have depths 2, 3 and 4.
+  fault_points = [at(20, 5), at(0, 0), at(0, 10), at(-5, 5)]
+  stations = [1, 1, 2, 2, 2, 3, 3, 3, 3].map(i => fault_points[i])
+  sites = [at(20, 5), at(20, 5)]
+  for (failures, deciding, points_not_safe) in [(0, 2, 0), (3, 3, 3), (4, 4, 4)] {
+    planner = Planner { stations, fault_points, sites, failures }
+    expect planner.deciding_points([0, 2, 3, 4], 2).size == deciding
+    expect planner.best_set(2).outcome
+      == Outcome { worst_depth: 2, points_at_worst: 2, points_not_safe }
+  }
+}

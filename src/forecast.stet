@@ -84,6 +84,24 @@ pub fn Forecast.depths(self) -> List<Size> {
   @weaknesses.map(weakness => weakness.depth)
 }
 
+// The forecast for just the fault points at these positions, which are `points`.
+pub fn Forecast.only_for(self, positions: [Size], points: [Point]) -> Forecast {
+  proved require points.size == positions.size
+  proved require every i, position in positions {
+    position < @fault_points.size and points[i] == @fault_points[position]
+  }
+
+  claim result.stations == @stations and result.fault_points == points and result.sites == @sites
+  claim result.built == @built and result.room == @room and result.next_site == @next_site
+
+  Forecast {
+    ..self,
+    fault_points: points,
+    counts_today: Frozen.of(@counts_today.map(counts => positions.map(i => counts[i]))),
+    weaknesses: positions.map(i => @weaknesses[i]),
+  }
+}
+
 // The depths if one more site were built. This is much quicker than `with_site`.
 pub fn Forecast.depths_with(self, site: Size) -> List<Size> {
   require @next_site <= site < @sites.size, @room > 0

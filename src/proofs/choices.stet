@@ -217,3 +217,71 @@ pub proof fn no_set_is_larger(planner: Planner) {
     pigeonhole_in_range(set, site => site, 0, planner.sites.size)
   }
 }
+
+spec fn no_deeper_than(stations: [Point], points: [Point], deepest: Int) -> [Point] {
+  points.filter(point => terms.depth(stations, point) <= deepest)
+}
+
+spec fn points_that_decide(planner: Planner, limit: Int) -> [Point] {
+  worst = terms.worst_depth(planner.stations, planner.fault_points)
+  no_deeper_than(planner.stations, planner.fault_points, max(worst + limit, planner.failures))
+}
+
+proof fn each_site_adds_at_most_one(stations: [Point], added: [Point], point: Point) {
+  claim terms.depth(stations, point)
+    <= terms.depth(stations + added, point)
+    <= terms.depth(stations, point) + added.size
+
+  terms.depth_exists(stations, point)
+  terms.depth_exists(stations + added, point)
+}
+
+proof fn deep_points_never_count(
+  stations: [Point],
+  added: [Point],
+  points: [Point],
+  failures: Int,
+  deepest: Int,
+) {
+  require not points.is_empty(), deepest >= failures
+  require deepest >= terms.worst_depth(stations, points) + added.size
+  claim terms.figures(stations + added, no_deeper_than(stations, points, deepest), failures)
+    == terms.figures(stations + added, points, failures)
+
+  (network, shallow) = (stations + added, no_deeper_than(stations, points, deepest))
+  prove every point in points {
+    terms.depth(stations, point)
+      <= terms.depth(network, point)
+      <= terms.depth(stations, point) + added.size
+  } by {
+    each_site_adds_at_most_one(stations, added, point)
+  }
+
+  prove terms.worst_depth(network, points) <= deepest
+  prove terms.worst_depth(network, shallow) == terms.worst_depth(network, points)
+  unfold terms.figures(network, points, failures)
+  unfold terms.figures(network, shallow, failures)
+}
+
+proof fn deciding_points_are_enough(planner: Planner, narrowed: Planner, best: Choice, limit: Int) {
+  require narrowed.stations == planner.stations, narrowed.sites == planner.sites
+  require narrowed.failures == planner.failures
+  require narrowed.fault_points == points_that_decide(planner, limit)
+  require narrowed.is_choice(best),
+    best.sites.size <= limit,
+    narrowed.is_unbeaten(best.sites, limit)
+  claim planner.is_choice(best) and planner.is_unbeaten(best.sites, limit)
+
+  deepest = max(terms.worst_depth(planner.stations, planner.fault_points) + limit, planner.failures)
+  prove every set: List<Size> {
+    if set.size <= limit { narrowed.figures(set) == planner.figures(set) }
+  } by {
+    deep_points_never_count(
+      planner.stations,
+      planner.positions(set),
+      planner.fault_points,
+      planner.failures,
+      deepest,
+    )
+  }
+}
