@@ -155,10 +155,6 @@ fn Planner.deciding_points(self, depths: [Size], limit: Size) -> List<Size> {
   deepest = max(Outcome(depths, @failures).worst_depth + limit, @failures)
   var deciding = List<Size>()
   for done, depth in depths {
-    invariant every i in deciding { i < @fault_points.size }
-    invariant deciding.map(i => @fault_points[i])
-      == no_deeper_than(@stations, @fault_points[..done], deepest)
-
     if depth <= deepest { deciding.push(done) }
   }
 

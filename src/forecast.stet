@@ -165,7 +165,6 @@ fn stand_ins(half_turns: [HalfTurn], point: Point, sites: [Point]) -> List<HalfT
 
   var kept = List<HalfTurn>()
   for done, turn in half_turns {
-    invariant every other in kept { half_turns.has(other) }
     invariant every seen in half_turns[..done] {
       has_stand_in(kept, point, sites, seen.start, seen.count)
     }
@@ -237,20 +236,12 @@ fn Weakness.with_site(
     HalfTurn { ..turn, count: turn.count + Int(turn.start.half_turn_has(spoke)) }
   })
 
-  prove every i, turn in @half_turns {
-    half_turns[i].start == turn.start
-      and half_turns[i].count == half_turn_count(stations + built + [site], @point, turn.start)
-  }
-
   prove are_counted(stations + built + [site], @point, half_turns)
   if not spoke.is_zero() {
     half_turns.push(HalfTurn { start: spoke, count: count_today + @count_past(spoke, built) })
   }
 
   prove are_counted(stations + built + [site], @point, half_turns)
-  prove every i, turn in @half_turns { half_turns[i].start == turn.start }
-  prove every turn in @half_turns { has_start(half_turns, turn.start) }
-  prove spoke.is_zero() or half_turns[@half_turns.size].start == spoke
   proof starts_carry_over(stations + built, self, site, later, room, depth, half_turns)
   proof stand_ins_are_enough(stations + built + [site], @point, later, depth + room, half_turns)
   keep_needed(edit half_turns, @point, later, depth, room)

@@ -259,8 +259,6 @@ proof fn deep_points_never_count(
 
   prove terms.worst_depth(network, points) <= deepest
   prove terms.worst_depth(network, shallow) == terms.worst_depth(network, points)
-  unfold terms.figures(network, points, failures)
-  unfold terms.figures(network, shallow, failures)
 }
 
 proof fn deciding_points_are_enough(planner: Planner, narrowed: Planner, best: Choice, limit: Int) {
