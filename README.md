@@ -36,7 +36,7 @@ The report lists the nested regions, and the corners of the **safe ground**, whi
 
 A point is **at risk** if that many failures can expose it. Each such point lists every outage of at most that many stations that exposes it and has no station to spare: if any one of them came back, the point would be surrounded again. So Coast's first point lists `DUN` and `BRK, CDR`, but not `CDR, DUN`, and backup power for DUN alone wouldn't cover it. Outages with fewer stations come first, and those of one size follow the order of the stations file. A safe fault's shallowest points list just their smallest outages, and other safe points list none.
 
-On the map, hover over a marker or a region to see its details.
+On the map, hover over a marker or a region to see its details. Fault points that are close together make a band in the colors of their standings. A name is only written where it can't be taken for that of another fault, or of another station or site, and is left off if there's no such place.
 
 The exit code is 0 whatever the report finds, 2 for a bad option or input, and 3 if the map or the report couldn't be written.
 
@@ -87,7 +87,16 @@ The steps are the order of building. Each is the remaining planned site that mak
 
 **The limit.** The plan is exactly the best if there are at most 1,000,000 sets of 1 to N sites. That covers any N with up to 19 sites, 5 of 42, 4 of 70, 3 of 181 or 2 of 1,413. Past the limit, it starts from the best set for the largest number within it, and keeps adding the best one site until it has N or no one site makes it better. Its title then ends `perhaps not the best of up to N`.
 
-On four cores, `--build 10` takes about 2 seconds with 120 stations, 1,000 fault points and 60 sites, or 15 if they all lie on one line. With 2,000 stations, 10,000 fault points and 10,000 sites, `--build 5` takes 20 to 45 seconds. The time grows with the fault points times the sets that are tried, so fewer sites can take longer: `--build 20` tries nearly a million sets of 20 sites, which takes about 17 seconds for each 1,000 fault points.
+The time grows with the sets that are tried, so fewer sites can take longer. It also grows with the fault points that aren't safe or could become the worst. On four cores:
+
+| Stations | Fault points | Sites | `--build` | Seconds |
+|-|-|-|-|-|
+| 120 | 1,000 | 60 | 10 | up to 2 |
+| 120 | 1,000 | 20 | 20 | 3 to 15 |
+| 2,000 | 10,000 | 42 | 5 | 15 to 20, or about 60 if nearly all the points could be the worst |
+| 2,000 | 10,000 | 10,000 | 5 | 20 to 45 |
+
+Those include networks whose stations ring the fault.
 
 ## What's proved
 
@@ -113,5 +122,6 @@ The proofs cover working out the answers, in src/study.stet and src/stretches.st
 - **Order and ties:** the order of the faults, the order of a point's outages (which lets neighbors with the same ones join), the order of sites that have the same worst depth, and the ranking's last two columns.
 - **The rest of the plan:** that it's called the best just when it's within the limit, which sites it has past the limit, the fifth rule, and the order of its steps. These are compared with a plain planner under smaller limits, and the limit of 1,000,000 has fixed examples.
 - **The report.** For small generated networks, every line on faults, stretches, sites and the plan is compared with a plain model, and the safe ground's corners with the proved ones. Runs with and without `--stretches` are compared, to check that it changes nothing else in the report or the map. The headline and the table of regions have only fixed examples.
-- **The map.** For small generated networks, it's read back by its own grid and legend: where each region, fault and marker is, the depth, standing or rank that it shows, which sites are marked as best or planned, their steps, that no other site covers them, and that nothing milder covers a fault point that isn't safe. Names are checked for overlaps, but that each is beside its own marker has only fixed examples.
+- **The map.** For small generated networks, it's read back by its own grid and legend: where each region, fault and marker is, the depth, standing or rank that it shows, which sites are marked as best or planned, their steps, that no other site covers them, and that nothing milder covers a fault point that isn't safe. On crowded generated maps, each fault point is checked to show its standing's color, unless a marker that belongs above it covers it.
+- **Names on the map.** On those crowded maps, each name is measured in a wide font and a narrow one, to check that it's no nearer to another of its kind. A fault must be named if there's a place at a side or corner of any of its points. Names are also checked for overlaps. The viewer chooses the font, so the room for a name is an estimate, and a rougher one outside ASCII.
 - **The command:** its options, its exit codes, and saving the map whole and never over an input.

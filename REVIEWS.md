@@ -35,7 +35,7 @@ All seven have since been settled, and NOTES.md has the rules. Larger outages ar
 - Odd and repeated options, huge `--build` and `--failures`, odd CSV and names, ditto marks, files cut short, one file as all three inputs, links, pipes and a full disk.
 - The map wasn't checked by eye, and the regions, which the first review covered, weren't checked again.
 
-### Bugs
+### Bugs, since fixed
 No wrong answer or crash was found.
 
 1. **A plan from a short list of sites takes minutes, when the stations ring the fault.**
@@ -65,8 +65,8 @@ All three have since been settled as the program stood.
 - Killing a run while it saves the map. The old map was kept, with one hidden `.saving~` file beside it. A replaced map keeps its permissions.
 - Markup in names, other encodings and line endings, very long numbers, notes that look like rows, and the report piped back in.
 
-### Bugs, worst first
-Both are in the map. No wrong answer in the report or crash was found. The second review's bug is still open.
+### Bugs, worst first, both fixed
+Both are in the map. No wrong answer in the report or crash was found.
 
 1. **A finely digitized fault is dark red from end to end, whether it's safe, at risk or outside.**
 

@@ -2,7 +2,7 @@
 //
 // A point's depth is the least count of any half turn that starts just past a station. One more
 // station raises it by at most 1, so only the half turns that are nearly the emptiest can matter.
-// Nor does one that's never emptier than some other, whichever of the sites are built.
+// Of those, one can stand in for another if it stays as empty, whichever of the sites are built.
 import parallel
 import ./fan { Fan, half_turn_count }
 import ./plane { Offset, Point }
