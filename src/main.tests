@@ -4,26 +4,18 @@ import server/scenarios {
 }
 import ./model { Cell }
 import ./networks { Finding, Network, fault_name, site_name, station_name, written }
+import ./runs { Inputs, with_inputs }
+import ./sample_files { main_and_coast, small_square }
 import ./units
 
-const stations_csv = "name,x,y\nSW,0,0\nSE,4,0\nNE,4,4\nNW,0,4\n"
-const faults_csv = "name,x,y\nMain,2,2\nMain,3.5,2\nCoast,5,2\n"
-
-fn with_tool(scene: fn()) {
-  scenarios.run(
-    main,
-    autostart: false,
-    files: [("stations", stations_csv), ("faults", faults_csv)],
-    scene,
-  )
-}
+const square_inputs = Inputs { stations: small_square, faults: main_and_coast }
 
 fn refused(message: Str) -> CommandResult {
   CommandResult { exit_code: 2, stderr: "surround: {message}\n" }
 }
 
 test "the regions and the safe ground are reported" with scenarios {
-  with_tool(() => {
+  with_inputs(square_inputs, () => {
     expect run_command("stations") == CommandResult {
       stdout: """
         4 stations. Ground of depth 2 or more stays surrounded after any 1 failure.
@@ -46,7 +38,7 @@ test "the regions and the safe ground are reported" with scenarios {
 }
 
 test "each fault is reported with its depths and outages" with scenarios {
-  with_tool(() => {
+  with_inputs(square_inputs, () => {
     expect run_command("stations --faults faults -k 2").stdout.ends_with("""
       Fault Main: depth 1, at risk
         Point    x  y  Depth  Standing  Exposed by losing
@@ -67,7 +59,7 @@ test "each fault is reported with its depths and outages" with scenarios {
 }
 
 test "sites are listed best first" with scenarios {
-  with_tool(() => {
+  with_inputs(square_inputs, () => {
     write_file("sites", "name,x,y\nMiddle,2,2\nPier,9,2\n")
     expect run_command("stations --faults faults --sites sites").stdout.ends_with("""
       New sites (today the worst depth is 0, at 1 fault point)
@@ -80,7 +72,7 @@ test "sites are listed best first" with scenarios {
 }
 
 test "the map is saved, and the report is the same" with scenarios {
-  with_tool(() => {
+  with_inputs(square_inputs, () => {
     expect run_command("stations --map out.svg") == run_command("stations")
     expect read_file("out.svg") is some(image)
       and image.starts_with("<svg ")
@@ -89,15 +81,15 @@ test "the map is saved, and the report is the same" with scenarios {
 }
 
 test "whatever fails, the map is the old one or the new one" with scenarios {
-  with_tool(() => {
+  with_inputs(square_inputs, () => {
     write_file("out.svg", "the old map")
     check_all_or_nothing("stations --map out.svg")
   })
 }
 
 test "the map never replaces an input" with scenarios {
-  with_tool(() => {
-    write_file("sites", stations_csv)
+  with_inputs(square_inputs, () => {
+    write_file("sites", small_square)
     input = each("stations", "faults", "sites")
     before = read_file("{input}")
     expect run_command("stations --faults faults --sites sites --map ./{input}")
@@ -107,7 +99,7 @@ test "the map never replaces an input" with scenarios {
 }
 
 test "a map that can't be saved ends the tool with 3" with scenarios {
-  with_tool(() => {
+  with_inputs(square_inputs, () => {
     expect run_command("stations --map nowhere/out.svg") == CommandResult {
       exit_code: 3,
       stderr: "surround: couldn't save the map: nowhere/out.svg: no such file or folder\n",
@@ -117,8 +109,8 @@ test "a map that can't be saved ends the tool with 3" with scenarios {
 
 test "whichever file is out of reach, the exit code says if it's an input or the map"
     with scenarios {
-  with_tool(() => {
-    write_file("sites", stations_csv)
+  with_inputs(square_inputs, () => {
+    write_file("sites", small_square)
     write_file("out.svg", "the old map")
     file = each("stations", "faults", "sites", "out.svg")
     main_host().edit_disk(disk => { disk.denied = [file] })
@@ -129,14 +121,14 @@ test "whichever file is out of reach, the exit code says if it's an input or the
 }
 
 test "a name with a comma can't be taken for two stations" with scenarios {
-  with_tool(() => {
+  with_inputs(square_inputs, () => {
     write_file("stations", "name,x,y\n\"Bay, north\",2,2\nHill,2,2\n")
     expect run_command("stations --faults faults -k 2").stdout.contains(`"Bay, north", Hill`)
   })
 }
 
 test "bad input is refused, with its file and line" with scenarios {
-  with_tool(() => {
+  with_inputs(square_inputs, () => {
     expect run_command("nowhere") == refused("nowhere: no such file or folder")
     expect run_command("faults") == refused("faults: line 3: line 2 already has this name")
     write_file("faults", "name,x,y\nMain,2,north\n")
@@ -147,7 +139,7 @@ test "bad input is refused, with its file and line" with scenarios {
 }
 
 test "a bad command line is refused" with scenarios {
-  with_tool(() => {
+  with_inputs(square_inputs, () => {
     for arguments in [
       "",
       "stations -k -1",
@@ -163,7 +155,7 @@ test "a bad command line is refused" with scenarios {
 }
 
 test "--build needs sites, and a whole number of at least 1" with scenarios {
-  with_tool(() => {
+  with_inputs(square_inputs, () => {
     without_sites = run_command("stations --faults faults --build 2")
     expect without_sites is CommandResult { exit_code: 2, stdout: "", .. }
     expect without_sites.stderr.contains("--build needs --sites")
@@ -177,7 +169,7 @@ test "--build needs sites, and a whole number of at least 1" with scenarios {
 }
 
 test "--stretches needs faults, takes no value and is given only once" with scenarios {
-  with_tool(() => {
+  with_inputs(square_inputs, () => {
     without_faults = run_command("stations --stretches")
     expect without_faults is CommandResult { exit_code: 2, stdout: "", .. }
     expect without_faults.stderr.contains("--stretches needs --faults")
@@ -193,7 +185,7 @@ test "--stretches needs faults, takes no value and is given only once" with scen
 }
 
 test "a reader that goes away ends the tool with 141" with scenarios {
-  with_tool(() => {
+  with_inputs(square_inputs, () => {
     process = start_command("stations")
     process.close_output()
     expect process.wait_for_exit(1m) == 141
@@ -277,7 +269,7 @@ fn expected_safe_corners(found: Study) -> List<Text> {
 
 test "from the files to the report and the map, a run matches a plain model" (network: Network)
     with scenarios {
-  with_tool(() => {
+  with_inputs(square_inputs, () => {
     write_network(network)
     output =
       run_command("stations --faults faults --sites sites -k {network.failures} --map out.svg")
@@ -334,7 +326,7 @@ fn expected_planned_faults(network: Network, order: [Size]) -> List<Text> {
 
 test "--build adds the plain planner's plan to the end of today's report" (network: Network)
     with scenarios {
-  with_tool(() => {
+  with_inputs(square_inputs, () => {
     write_network(network)
     arguments = "stations --faults faults --sites sites -k {network.failures}"
     limit = each(1, 2, 1000)
@@ -365,7 +357,7 @@ fn expected_stretches(network: Network, along: [Finding]) -> List<Text> {
 
 test "--stretches gives a plain model's tables, and changes nothing else" (network: Network)
     with scenarios {
-  with_tool(() => {
+  with_inputs(square_inputs, () => {
     write_network(network)
     arguments = "stations --faults faults --sites sites -k {network.failures} --build 2"
     by_points = run_command("{arguments} --map points.svg").stdout.split_text("\n\n").list()

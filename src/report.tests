@@ -1,71 +1,16 @@
 // Reports for the owner's examples, of which outages are listed and of plans.
-import server/scenarios { CommandResult, run_command }
-import ./main
-
-const example_stations = """
-  name,x,y
-  ALD,10,20
-  BRK,40,5
-  CDR,75,10
-  DUN,105,30
-  ELK,110,65
-  FOX,85,90
-  GAP,50,95
-  HAW,20,75
-  IVY,35,45
-  JUN,60,45
-  KNO,85,45
-  LAV,62.5,70
-  MES,55,25
-  MES2,55,25
-
-  """
-
-const example_faults = """
-  name,x,y
-  Basin,42,30
-  Basin,52,44
-  Basin,66,54
-  Basin,76,68
-  Ridge,20,54
-  Ridge,28,64
-  Ridge,44,78
-  Coast,88,24
-  Coast,102,44
-  Coast,116,54
-
-  """
-
-const example_sites = """
-  name,x,y
-  Airfield,70,32
-  Quarry,-5,70
-  Lighthouse,128,46
-  Island,135,10
-  Summit,30,105
-
-  """
+import server/scenarios { CommandResult }
+import ./runs { Inputs, expect_report, with_inputs }
+import ./sample_files { example, example_stations }
 
 const coast_and_basin = "name,x,y\nCoast,88,24\nBasin,42,30\nBasin,52,44\n"
 const around_mid = "name,x,y\nE1,10,0\nN1,0,10\nW,-10,-10\nN2,0,10\nE2,10,0\nMID,0,0\n"
 const under_and_near = "name,x,y\nUnder,0,0\nNear,1,1\n"
 
-fn expect_report(stations: Str, faults: Str, options: Str, expected: Str) {
-  scenarios.run(
-    main.main,
-    autostart: false,
-    files: [("stations", stations), ("faults", faults), ("sites", example_sites)],
-    () => {
-      expect run_command("stations --faults faults {options}") == CommandResult { stdout: expected }
-    },
-  )
-}
-
 test "the example lists BRK and CDR after DUN" with scenarios {
   expect_report(
-    example_stations,
-    example_faults,
-    "--sites sites --failures 2",
+    example,
+    "--failures 2",
     """
       14 stations. Ground of depth 3 or more stays surrounded after any 2 failures.
 
@@ -129,8 +74,7 @@ test "the example lists BRK and CDR after DUN" with scenarios {
 
 test "no outage is listed beyond the failures, but for a safe fault's smallest" with scenarios {
   expect_report(
-    example_stations,
-    coast_and_basin,
+    Inputs { stations: example_stations, faults: coast_and_basin },
     "--failures 1",
     """
       14 stations. Ground of depth 2 or more stays surrounded after any 1 failure.
@@ -170,8 +114,7 @@ test "no outage is listed beyond the failures, but for a safe fault's smallest" 
 
 test "an outage with a station to spare isn't listed" with scenarios {
   expect_report(
-    example_stations,
-    coast_and_basin,
+    Inputs { stations: example_stations, faults: coast_and_basin },
     "--failures 3",
     """
       14 stations. Ground of depth 4 or more stays surrounded after any 3 failures.
@@ -215,8 +158,7 @@ test "on a line of stations, either end is an outage" with scenarios {
   stations = "name,x,y\nA,0,0\nB,2,0\nC,3,0\nD,4,0\n"
   faults = "name,x,y\nLine,1,0\nLine,2,0\nLine,2.5,0\nLine,1,1\n"
   expect_report(
-    stations,
-    faults,
+    Inputs { stations, faults },
     "--failures 3",
     """
       4 stations. No ground is sure to stay surrounded after 3 failures.
@@ -255,8 +197,7 @@ test "there may be more failures than stations, and twins fail separately" with 
     """
   faults = "name,x,y\nInner,2,2\nEdge,5,0\n"
   expect_report(
-    stations,
-    faults,
+    Inputs { stations, faults },
     "--failures 1000",
     """
       6 stations. No ground is sure to stay surrounded after 1,000 failures.
@@ -286,8 +227,7 @@ test "there may be more failures than stations, and twins fail separately" with 
 
 test "a station on the point is in every outage, and smaller outages come first" with scenarios {
   expect_report(
-    around_mid,
-    under_and_near,
+    Inputs { stations: around_mid, faults: under_and_near },
     "--failures 3",
     """
       6 stations. No ground is sure to stay surrounded after 3 failures.
@@ -317,8 +257,7 @@ test "a station on the point is in every outage, and smaller outages come first"
 
 test "a safe fault lists no larger outages" with scenarios {
   expect_report(
-    around_mid,
-    under_and_near,
+    Inputs { stations: around_mid, faults: under_and_near },
     "--failures 1",
     """
       6 stations. Ground of depth 2 or more stays surrounded after any 1 failure.
@@ -351,22 +290,16 @@ test "a safe fault lists no larger outages" with scenarios {
 const square = "name,x,y\nSW,0,0\nSE,10,0\nNE,10,10\nNW,0,10\n"
 
 // Expects today's report, and then the plan.
-fn expect_plan(stations: Str, faults: Str, sites: Str, failures: Int, build: Int, expected: Str) {
-  scenarios.run(
-    main.main,
-    autostart: false,
-    files: [("stations", stations), ("faults", faults), ("sites", sites)],
-    () => {
-      arguments = "stations --faults faults --sites sites --failures {failures}"
-      today = run_command(arguments).stdout
-      expect run_command("{arguments} --build {build}")
-        == CommandResult { stdout: "{today}\n{expected}" }
-    },
-  )
+fn expect_plan(inputs: Inputs, failures: Int, build: Int, expected: Str) {
+  with_inputs(inputs, () => {
+    today = inputs.run("--failures {failures}").stdout
+    expect inputs.run("--failures {failures} --build {build}")
+      == CommandResult { stdout: "{today}\n{expected}" }
+  })
 }
 
 test "the example's plan has three stations" with scenarios {
-  expect_plan(example_stations, example_faults, example_sites, failures: 2, build: 3, expected: """
+  expect_plan(example, failures: 2, build: 3, expected: """
     Plan: 3 new stations, the best of up to 3
       Step  Site          x   y  Worst depth  Points at worst  Points not safe
          1  Lighthouse  128  46            1                3                7
@@ -385,7 +318,7 @@ test "the example's plan has three stations" with scenarios {
 test "two sites that only help together beat the best single site" with scenarios {
   faults = "name,x,y\nShelf,14,1\nShelf,14,5\nShelf,14,9\n"
   sites = "name,x,y\nPier,16,5\nNorthCape,15,20\nSouthCape,15,-10\nTown,5,5\n"
-  expect_plan(square, faults, sites, failures: 1, build: 2, expected: """
+  expect_plan(Inputs { stations: square, faults, sites }, failures: 1, build: 2, expected: """
     Plan: 2 new stations, the best of up to 2
       Step  Site        x    y  Worst depth  Points at worst  Points not safe
          1  NorthCape  15   20            0                3                3
@@ -401,7 +334,7 @@ test "two sites that only help together beat the best single site" with scenario
 test "an empty plan has no table of steps" with scenarios {
   faults = "name,x,y\nFar,40,5\nMid,5,5\n"
   sites = "name,x,y\nPier,16,5\nTown,5,5\n"
-  expect_plan(square, faults, sites, failures: 1, build: 2, expected: """
+  expect_plan(Inputs { stations: square, faults, sites }, failures: 1, build: 2, expected: """
     Plan: 0 new stations, the best of up to 2
 
     Faults with the plan
@@ -415,7 +348,7 @@ test "an empty plan has no table of steps" with scenarios {
 test "there may be fewer sites than the limit, and twins are separate" with scenarios {
   faults = "name,x,y\nShelf,14,5\n"
   sites = "name,x,y\nTown,5,5\nPierB,16,5\nPierA,16,5\nRock,14,5\n"
-  expect_plan(square, faults, sites, failures: 2, build: 9, expected: """
+  expect_plan(Inputs { stations: square, faults, sites }, failures: 2, build: 9, expected: """
     Plan: 3 new stations, the best of up to 9
       Step  Site    x  y  Worst depth  Points at worst  Points not safe
          1  PierB  16  5            1                1                1
@@ -433,7 +366,7 @@ test "a plan of one goes by the points that aren't safe before the ranking" with
   stations = "name,x,y\nSW,0,0\nSE,10,0\nNE,10,10\nNW,0,10\nW,-2,5\nS,5,-2\nC,4,4\n"
   faults = "name,x,y\nA,40,5\nB,4,2\nB,5,2\nB,4,1\nB,1,9\n"
   sites = "name,x,y\nFarm,1,8\nMill,13,-4\nDam,-5,10\n"
-  expect_plan(stations, faults, sites, failures: 1, build: 1, expected: """
+  expect_plan(Inputs { stations, faults, sites }, failures: 1, build: 1, expected: """
     Plan: 1 new station, the best of up to 1
       Step  Site   x   y  Worst depth  Points at worst  Points not safe
          1  Dam   -5  10            0                1                1
@@ -470,7 +403,7 @@ test "past a million sets, the plan is perhaps not the best" with scenarios {
     """.words()
     .list()
     .join("\n")
-  expect_plan(square, faults, sites, failures: 1, build: 4, expected: """
+  expect_plan(Inputs { stations: square, faults, sites }, failures: 1, build: 4, expected: """
     Plan: 4 new stations, perhaps not the best of up to 4
       Step  Site    x    y  Worst depth  Points at worst  Points not safe
          1  G24    -3   22            0                6                7
@@ -492,19 +425,12 @@ const wide_square = "name,x,y\nSW,0,0\nSE,20,0\nNE,20,20\nNW,0,20\n"
 
 // Expects the report to start as it does without --stretches, and go on from its first fault as
 // given.
-fn expect_stretches(stations: Str, faults: Str, options: Str, expected: Str) {
-  sites = "name,x,y\nCape,30,10\nPier,23,10\nFarm,-5,10\n"
-  scenarios.run(
-    main.main,
-    autostart: false,
-    files: [("stations", stations), ("faults", faults), ("sites", sites)],
-    () => {
-      arguments = "stations --faults faults {options}"
-      by_points = run_command(arguments).stdout
-      (start, _) = by_points.cut_text("Fault ")
-      expect run_command("{arguments} --stretches") == CommandResult { stdout: "{start}{expected}" }
-    },
-  )
+fn expect_stretches(inputs: Inputs, options: Str, expected: Str) {
+  with_inputs(inputs, () => {
+    by_points = inputs.run(options).stdout
+    (start, _) = by_points.cut_text("Fault ")
+    expect inputs.run("{options} --stretches") == CommandResult { stdout: "{start}{expected}" }
+  })
 }
 
 test "a stretch's outages are printed once" with scenarios {
@@ -519,8 +445,7 @@ test "a stretch's outages are printed once" with scenarios {
 
     """
   expect_stretches(
-    example_stations,
-    faults,
+    Inputs { stations: example_stations, faults },
     "--failures 2",
     """
       Fault Coast: depth 0, outside
@@ -551,8 +476,7 @@ test "stretches that are alike stay apart if another lies between them" with sce
 
     """
   expect_stretches(
-    wide_square,
-    faults,
+    Inputs { stations: wide_square, faults },
     "--failures 1",
     """
       Fault Across: depth 0, outside
@@ -583,8 +507,7 @@ test "a stretch passes over other faults' rows, and never joins two faults" with
 
     """
   expect_stretches(
-    wide_square,
-    faults,
+    Inputs { stations: wide_square, faults },
     "--failures 1",
     """
       Fault West: depth 0, outside
@@ -609,8 +532,7 @@ test "a stretch passes over other faults' rows, and never joins two faults" with
 test "a safe fault's shallowest stretch lists its smallest outages" with scenarios {
   faults = "name,x,y\nBasin,41,29\nBasin,42,30\nBasin,52,44\nBasin,54,45\nBasin,66,54\n"
   expect_stretches(
-    example_stations,
-    faults,
+    Inputs { stations: example_stations, faults },
     "--failures 1",
     """
       Fault Basin: depth 2, safe
@@ -639,8 +561,7 @@ test "a stretch may repeat a position, or end where it began" with scenarios {
 
     """
   expect_stretches(
-    stations,
-    faults,
+    Inputs { stations, faults },
     "--failures 2",
     """
       Fault Inner: depth 0, outside
@@ -662,10 +583,10 @@ test "a stretch may repeat a position, or end where it began" with scenarios {
 
 test "with stretches, the ranking and the plan still count points" with scenarios {
   faults = "name,x,y\nEast,15,10\nEast,17,10\nEast,22,10\nEast,24,10\nEast,26,10\n"
+  sites = "name,x,y\nCape,30,10\nPier,23,10\nFarm,-5,10\n"
   expect_stretches(
-    wide_square,
-    faults,
-    "--sites sites --failures 1 --build 2",
+    Inputs { stations: wide_square, faults, sites },
+    "--failures 1 --build 2",
     """
       Fault East: depth 0, outside
         Points  From x  From y  To x  To y  Depth  Standing  Exposed by losing
@@ -695,8 +616,7 @@ test "with stretches, the ranking and the plan still count points" with scenario
 test "with no failures, a safe stretch of a fault that's outside lists no outages" with scenarios {
   faults = "name,x,y\nSouth,9,2\nSouth,10,3\nSouth,11,2\nSouth,12,-1\nSouth,13,-2\n"
   expect_stretches(
-    wide_square,
-    faults,
+    Inputs { stations: wide_square, faults },
     "--failures 0",
     """
       Fault South: depth 0, outside
@@ -711,8 +631,7 @@ test "with no failures, a safe stretch of a fault that's outside lists no outage
 test "a stretch ends where its outages change, though its depth doesn't" with scenarios {
   faults = "name,x,y\nCoast,86,23\nCoast,88,24\nCoast,102,44\n"
   expect_stretches(
-    example_stations,
-    faults,
+    Inputs { stations: example_stations, faults },
     "--failures 2",
     """
       Fault Coast: depth 1, at risk
@@ -731,8 +650,7 @@ const hexagon = "name,x,y\nA,0,0\nB,400,-100\nC,800,0\nD,800,400\nE,400,500\nF,0
 test "a fault of one depth has a stretch for each run of the same outages" with scenarios {
   faults = "name,x,y\nRim,50,200\nRim,100,200\nRim,400,450\nRim,700,200\nRim,750,200\n"
   expect_stretches(
-    hexagon,
-    faults,
+    Inputs { stations: hexagon, faults },
     "--failures 1",
     """
       Fault Rim: depth 1, at risk
@@ -750,8 +668,7 @@ test "a fault of one depth has a stretch for each run of the same outages" with 
 test "a finely digitized fault has few stretches" with scenarios {
   faults = "name,x,y\n" + List.filled_by(1001, i => "Main,{i - 100},200").join("\n")
   expect_stretches(
-    hexagon,
-    faults,
+    Inputs { stations: hexagon, faults },
     "--failures 1",
     """
       Fault Main: depth 0, outside
@@ -773,8 +690,7 @@ test "a finely digitized fault has few stretches" with scenarios {
 test "faults that start at one junction each report it" with scenarios {
   faults = "name,x,y\nWest,400,200\nWest,250,200\nWest,-100,200\nEast,400,200\nEast,550,200\n"
   expect_stretches(
-    hexagon,
-    faults,
+    Inputs { stations: hexagon, faults },
     "--failures 1",
     """
       Fault West: depth 0, outside
@@ -797,8 +713,7 @@ test "faults that start at one junction each report it" with scenarios {
 test "a fault can start deep among stations and end outside" with scenarios {
   faults = "name,x,y\nLong,400,200\nLong,700,200\nLong,900,200\n"
   expect_stretches(
-    "{hexagon}G,385,185\nH,415,185\nI,415,215\nJ,385,215\n",
-    faults,
+    Inputs { stations: "{hexagon}G,385,185\nH,415,185\nI,415,215\nJ,385,215\n", faults },
     "--failures 1",
     """
       Fault Long: depth 0, outside
@@ -822,7 +737,8 @@ fn ring(count: Size, radius: F64) -> Text {
 
 test "a plan for a ring of stations leaves out the one site that adds nothing" with scenarios {
   faults = "name,x,y\n" + List.filled_by(10, i => "F,{20 * i - 100},30").join("\n")
-  expect_plan(ring(13, 1000.0), faults, ring(8, 1500.0), failures: 1, build: 8, expected: """
+  inputs = Inputs { stations: ring(13, 1000.0), faults, sites: ring(8, 1500.0) }
+  expect_plan(inputs, failures: 1, build: 8, expected: """
     Plan: 7 new stations, the best of up to 8
       Step  Site          x          y  Worst depth  Points at worst  Points not safe
          1  P2      -624.22   1363.946            5                1                0
