@@ -1,5 +1,8 @@
 // Reports for the owner's examples, of which outages are listed and of plans.
-import server/scenarios { CommandResult }
+import server/scenarios { CommandResult, read_file }
+import ./map
+import ./networks { Network }
+import ./report_model { sections }
 import ./runs { Inputs, expect_report, with_inputs }
 import ./sample_files { example, example_stations }
 
@@ -754,4 +757,64 @@ test "a plan for a ring of stations leaves out the one site that adds nothing" w
       F                5      8  safe                   0               0
 
     """)
+}
+
+test "from the files to the report and the map, a run matches a plain model" (network: Network)
+    with scenarios {
+  inputs = Inputs.of(network)
+  with_inputs(inputs, () => {
+    output = inputs.run("-k {network.failures} --map out.svg")
+    expect output is CommandResult { exit_code: 0, stderr: "", .. }
+
+    printed = sections(output.stdout)
+    expect printed[2][1..] == report_model.expected_safe_corners(network.study())
+    expect printed[3..]
+      == network.findings()
+          .group_by(found => found.fault)
+          .map((_, along) => report_model.expected_fault(network, along))
+        + [report_model.expected_ranking(network)]
+    expect read_file("out.svg") == map.draw(network.study())
+  })
+}
+
+test "--build adds the plain planner's plan to the end of today's report" (network: Network)
+    with scenarios {
+  inputs = Inputs.of(network)
+  with_inputs(inputs, () => {
+    options = "-k {network.failures}"
+    limit = each(1, 2, 1000)
+    output = inputs.run("{options} --build {limit}")
+    expect output is CommandResult { exit_code: 0, stderr: "", .. }
+
+    (order, _) = network.case().plan(limit)
+    expect output.stdout.strip_prefix(inputs.run(options).stdout + "\n") is some(added)
+      and sections(added) == [
+        report_model.expected_steps(network, order, limit),
+        report_model.expected_planned_faults(network, order),
+      ]
+  })
+}
+
+test "--stretches gives a plain model's tables, and changes nothing else" (network: Network)
+    with scenarios {
+  inputs = Inputs.of(network)
+  with_inputs(inputs, () => {
+    options = "-k {network.failures} --build 2"
+    by_points = inputs.run("{options} --map points.svg").stdout.split_text("\n\n").list()
+    output = inputs.run("{options} --map stretches.svg --stretches")
+    expect output is CommandResult { exit_code: 0, stderr: "", .. }
+
+    by_stretches = output.stdout.split_text("\n\n").list()
+    tables = network.findings()
+      .group_by(found => found.fault)
+      .map((_, along) => report_model.expected_stretches(network, along))
+    for index, table_lines in tables {
+      expect by_stretches[3 + index].lines()[0] == by_points[3 + index].lines()[0]
+      expect sections(output.stdout)[3 + index][1..] == table_lines
+    }
+
+    expect by_stretches[..3] == by_points[..3]
+    expect by_stretches[3 + tables.size..] == by_points[3 + tables.size..]
+    expect read_file("stretches.svg") is some(image) and read_file("points.svg") == image
+  })
 }

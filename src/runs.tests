@@ -1,9 +1,28 @@
 // Runs the real main on a simulated machine.
 import server/scenarios { CommandResult, run_command }
 import ./main
+import ./model { Cell }
+import ./networks { Network, fault_name, site_name, station_name, written }
 
 // The text of each input file. A file has its field's name.
 pub data Inputs { stations: Text, faults: Text? = none, sites: Text? = none }
+
+pub fn Inputs.of(network: Network) -> Inputs {
+  Inputs {
+    stations: as_csv(network.stations, station_name),
+    faults: as_csv(network.fault_points, fault_name),
+    sites: as_csv(network.sites, site_name),
+  }
+}
+
+fn as_csv(cells: [Cell], name: fn(Int) -> Text) -> Text {
+  var text = "name,x,y\n"
+  for index, cell in cells {
+    text.add("{name(index)},{written(cell).0},{written(cell).1}\n")
+  }
+
+  text
+}
 
 // Runs the scene on a machine that has just these files.
 pub fn with_inputs(inputs: Inputs, scene: fn()) {
