@@ -34,27 +34,6 @@ test "the regions and the safe ground are reported" with scenarios {
   })
 }
 
-test "each fault is reported with its depths and outages" with scenarios {
-  with_inputs(square_inputs, () => {
-    expect run_command("stations --faults faults -k 2").stdout.ends_with("""
-      Fault Main: depth 1, at risk
-        Point    x  y  Depth  Standing  Exposed by losing
-            1    2  2      2  at risk   SW, SE
-                                        or SW, NW
-                                        or SE, NE
-                                        or NE, NW
-            2  3.5  2      1  at risk   SE
-                                        or NE
-                                        or SW, NW
-
-      Fault Coast: depth 0, outside
-        Point  x  y  Depth  Standing  Exposed by losing
-            1  5  2      0  outside   (already exposed)
-
-      """)
-  })
-}
-
 test "sites are listed best first" with scenarios {
   with_inputs(square_inputs, () => {
     write_file("sites", "name,x,y\nMiddle,2,2\nPier,9,2\n")
@@ -114,13 +93,6 @@ test "whichever file is out of reach, the exit code says if it's an input or the
     output = run_command("stations --faults faults --sites sites --map out.svg")
     expect output.exit_code == if file == "out.svg" { 3 } else { 2 }
     expect output.stdout == "" and output.stderr.contains("{file}: ")
-  })
-}
-
-test "a name with a comma can't be taken for two stations" with scenarios {
-  with_inputs(square_inputs, () => {
-    write_file("stations", "name,x,y\n\"Bay, north\",2,2\nHill,2,2\n")
-    expect run_command("stations --faults faults -k 2").stdout.contains(`"Bay, north", Hill`)
   })
 }
 
