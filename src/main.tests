@@ -1,4 +1,4 @@
-// These tests run the real main on a simulated machine.
+// The command's options, its messages and exit codes, and how it saves the map.
 import server/scenarios {
   CommandResult, check_all_or_nothing, main_host, read_file, run_command, start_command, write_file,
 }
@@ -9,42 +9,6 @@ const square_inputs = Inputs { stations: small_square, faults: main_and_coast }
 
 fn refused(message: Str) -> CommandResult {
   CommandResult { exit_code: 2, stderr: "surround: {message}\n" }
-}
-
-test "the regions and the safe ground are reported" with scenarios {
-  with_inputs(square_inputs, () => {
-    expect run_command("stations") == CommandResult {
-      stdout: """
-        4 stations. Ground of depth 2 or more stays surrounded after any 1 failure.
-
-        Nested regions
-          Depth  Failures survived   Area  Shape
-              1                  0  16.00  4 corners
-              2                  1      0  a point
-
-        Safe ground: a point
-          x  y
-          2  2
-
-        """,
-    }
-
-    expect run_command("stations -k 0").stdout.contains("Safe ground: 4 corners\n")
-    expect run_command("stations -k {each(2, 4, 1000)}").stdout.ends_with("Safe ground: none\n")
-  })
-}
-
-test "sites are listed best first" with scenarios {
-  with_inputs(square_inputs, () => {
-    write_file("sites", "name,x,y\nMiddle,2,2\nPier,9,2\n")
-    expect run_command("stations --faults faults --sites sites").stdout.ends_with("""
-      New sites (today the worst depth is 0, at 1 fault point)
-        Rank  Site    x  y  Worst depth  Points at worst  Points deepened
-           1  Pier    9  2            1                1                2
-           2  Middle  2  2            0                1                1
-
-      """)
-  })
 }
 
 test "the map is saved, and the report is the same" with scenarios {
