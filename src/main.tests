@@ -71,6 +71,23 @@ test "bad input is refused, with its file and line" with scenarios {
   })
 }
 
+test "a coordinate with a tenth decimal place is refused" with scenarios {
+  with_inputs(square_inputs, () => {
+    write_file("faults", "name,x,y\nMain,2,2\nMain,2.0000000001,2\n")
+    expect run_command("stations --faults faults") == refused(
+      "faults: line 3: x must be a number from -1e9 to 1e9, with at most 9 decimal places"
+    )
+  })
+}
+
+test "two sites can't share a name, even with spaces around it" with scenarios {
+  with_inputs(square_inputs, () => {
+    write_file("sites", "name,x,y\nPier,9,2\nFarm,2,9\n Pier ,-5,2\n")
+    expect run_command("stations --faults faults --sites sites")
+      == refused("sites: line 4: line 2 already has this name")
+  })
+}
+
 test "a bad command line is refused" with scenarios {
   with_inputs(square_inputs, () => {
     for arguments in [

@@ -5,6 +5,7 @@ import ./report_model { sections }
 import ./runs { Inputs, with_inputs }
 import ./sample_files { example_stations }
 
+const example_coast: Str = embed "../example/coast.csv"
 const wide_square = "name,x,y\nSW,0,0\nSE,20,0\nNE,20,20\nNW,0,20\n"
 const hexagon = "name,x,y\nA,0,0\nB,400,-100\nC,800,0\nD,800,400\nE,400,500\nF,0,400\n"
 
@@ -16,6 +17,23 @@ fn expect_stretches(inputs: Inputs, options: Str, expected: Str) {
     (start, _) = by_points.cut_text("Fault ")
     expect inputs.run("{options} --stretches") == CommandResult { stdout: "{start}{expected}" }
   })
+}
+
+test "the example's coast has three stretches" with scenarios {
+  expect_stretches(
+    Inputs { stations: example_stations, faults: example_coast },
+    "--failures 2",
+    """
+      Fault Coast: depth 0, outside
+        Points  From x  From y  To x  To y  Depth  Standing  Exposed by losing
+           1-3      86      23    90    25      1  at risk   DUN
+                                                             or BRK, CDR
+             4     102      44   102    44      1  at risk   DUN
+                                                             or ELK
+           5-6     116      54   120    60      0  outside   (already exposed)
+
+      """,
+  )
 }
 
 test "a stretch's outages are printed once" with scenarios {
