@@ -3,6 +3,13 @@ import ./plan_model { Case }
 
 const square = [at(0, 0), at(10, 0), at(10, 10), at(0, 10)]
 
+// Passes on the program's planner for a case. It borrows its points, so it can't be returned.
+pub fn with_planner(case: Case, action: fn(Planner)) {
+  (stations, sites) = (model.place_all(case.stations), model.place_all(case.sites))
+  fault_points = model.place_all(case.fault_points)
+  action(Planner { stations, fault_points, sites, failures: case.failures })
+}
+
 test "the best pair needn't have the best single site, so adding one at a time can miss it" {
   (shelf, sites) = ([at(14, 1), at(14, 5), at(14, 9)], [at(16, 5), at(15, 20), at(15, -10)])
   planner = Planner { stations: square, fault_points: shelf, sites, failures: 1 }
@@ -18,14 +25,13 @@ fn expect_choice(case: Case, found: Choice, expected: [Size]) {
 }
 
 test "the best set, and the sites added to it, match a plain planner's" (case: Case) {
-  (stations, sites) = (model.place_all(case.stations), model.place_all(case.sites))
-  fault_points = model.place_all(case.fault_points)
-  planner = Planner { stations, fault_points, sites, failures: case.failures }
-  for limit in 0..=sites.size + 1 {
-    best = planner.best_set(limit)
-    expect_choice(case, best, case.best_set(limit))
-    expect_choice(case, planner.extended(best, limit + 2), case.extended(best.sites, limit + 2))
-  }
+  with_planner(case, planner => {
+    for limit in 0..=case.sites.size + 1 {
+      best = planner.best_set(limit)
+      expect_choice(case, best, case.best_set(limit))
+      expect_choice(case, planner.extended(best, limit + 2), case.extended(best.sites, limit + 2))
+    }
+  })
 }
 
 test "a point is left out of the search only if it's safe and can't become the worst" {

@@ -2,9 +2,8 @@ import ./model { Cell, Cells, at }
 import ./networks { Network, position, station_name }
 import ./picture { Mark, Picture }
 import ./places { Place }
+import ./sample_places { hexagon, named }
 import ./scenes { Scene }
-
-fn named(name: Str, points: [Point]) -> List<Place> { points.map(point => Place { name, point }) }
 
 test "regions are drawn where they are, and the safe one is outlined" {
   stations = named("S", [at(0, 0), at(728, 0), at(728, 728), at(0, 728)])
@@ -185,8 +184,6 @@ test "nothing covers a fault point's warning, except one that's as grave" (netwo
     }
   }
 }
-
-const hexagon = [at(0, 0), at(400, -100), at(800, 0), at(800, 400), at(400, 500), at(0, 400)]
 
 test "a finely digitized fault reads red, amber, white, amber, red" {
   fault = named("Main", List.filled_by(1001, i => at(i - 100, 200)))

@@ -6,6 +6,8 @@ import ./plane { Point }
 pub type Step = Int where -2 <= it <= 2
 pub data Cell { x: Step, y: Step }
 pub type Cells = List<Cell> where it.size <= 9
+pub type FewCells = List<Cell> where 1 <= it.size <= 5
+pub type Failures = Int where 0 <= it <= 3
 
 pub fn at(x: Int, y: Int) -> Point { Point { x, y } }
 

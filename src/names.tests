@@ -3,13 +3,9 @@ import ./map
 import ./model { at }
 import ./picture { Font, Frame, Mark, Picture }
 import ./places { Place }
-import ./plane { Point }
+import ./sample_places { hexagon, named }
 import ./scenes { Scene }
 import ./study { Study }
-
-const hexagon = [at(0, 0), at(400, -100), at(800, 0), at(800, 400), at(400, 500), at(0, 400)]
-
-fn named(name: Str, points: [Point]) -> List<Place> { points.map(point => Place { name, point }) }
 
 fn picture_of(stations: [Place], fault_rows: [Place]) -> Picture {
   Picture.read(map.draw(Study(named("S", hexagon) + stations, fault_rows, [], 1)))

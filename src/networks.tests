@@ -1,13 +1,10 @@
 // Small inputs for a whole run, and what the plain model says of them.
-import ./model { Cell, Cells }
-import ./places { Place }
+import ./model { Cell, Cells, Failures, FewCells }
 import ./plane { Point }
 import ./plan_model { Case }
 import ./plans { Limit }
+import ./sample_places { named_by_index }
 import ./study { Study }
-
-type Failures = Int where 0 <= it <= 3
-type FewCells = List<Cell> where 1 <= it.size <= 5
 
 pub data Network { stations: Cells, fault_points: FewCells, sites: FewCells, failures: Failures }
   where not stations.is_empty()
@@ -33,16 +30,12 @@ pub fn fault_name(row: Int) -> Text { ["Ridge", "Basin"][row % 2] }
 // What the program makes of these inputs.
 pub fn Network.study(self, build: Limit? = none) -> Study {
   Study(
-    as_places(@stations, station_name),
-    as_places(@fault_points, fault_name),
-    as_places(@sites, site_name),
+    named_by_index(@stations.map(position), station_name),
+    named_by_index(@fault_points.map(position), fault_name),
+    named_by_index(@sites.map(position), site_name),
     @failures,
     build,
   )
-}
-
-fn as_places(cells: [Cell], name: fn(Int) -> Text) -> List<Place> {
-  List.filled_by(cells.size, index => Place { name: name(index), point: position(cells[index]) })
 }
 
 pub fn Network.findings(self) -> List<Finding> {

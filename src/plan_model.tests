@@ -1,12 +1,10 @@
 // A slow, plain planner, which builds each set and measures every fault point again.
-import ./model { Cell, Cells }
+import ./model { Cell, Cells, Failures, FewCells }
 
-type FaultCells = List<Cell> where 1 <= it.size <= 5
 type SiteCells = List<Cell> where it.size <= 6
-type Failures = Int where 0 <= it <= 3
 
 // The sites are in the order of the ranking, and a set lists positions in it.
-pub data Case { stations: Cells, fault_points: FaultCells, sites: SiteCells, failures: Failures }
+pub data Case { stations: Cells, fault_points: FewCells, sites: SiteCells, failures: Failures }
 
 pub fn Case.depths(self, set: [Size]) -> List<Int> {
   network = model.place_all(@stations + set.map(site => @sites[site]))

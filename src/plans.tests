@@ -1,3 +1,4 @@
+import ./choices { with_planner }
 import ./model { at }
 import ./plan_model { Case }
 
@@ -11,35 +12,36 @@ test "a million sets are tried, and no more" {
   expect largest_within(20, max_sets) == 13
 }
 
-fn plan_for(case: Case, limit: Int, budget: Size) -> Plan {
-  (stations, sites) = (model.place_all(case.stations), model.place_all(case.sites))
-  fault_points = model.place_all(case.fault_points)
-  Plan(Planner { stations, fault_points, sites, failures: case.failures }, [], limit, budget)
-}
-
 // With six sites, these reach the sets of 0, 1, 2, 3 and all 6.
 const budgets = [0, 6, 21, 41, 63]
 
 test "a plan matches a plain planner's, within the budget or past it" (case: Case) {
   budget = each(budgets)
-  for limit in 1..=case.sites.size + 1 {
-    plan = plan_for(case, limit, budget)
-    order = plan.steps.map(step => step.site)
-    expect (order, plan.is_best) == case.plan(limit, budget)
-    for index, step in plan.steps {
-      expect (step.outcome.worst_depth, step.outcome.points_at_worst, step.outcome.points_not_safe)
-        == case.figures(order[..index + 1])
+  with_planner(case, planner => {
+    for limit in 1..=case.sites.size + 1 {
+      plan = Plan(planner, [], limit, budget)
+      order = plan.steps.map(step => step.site)
+      expect (order, plan.is_best) == case.plan(limit, budget)
+      for index, step in plan.steps {
+        expect (
+          step.outcome.worst_depth,
+          step.outcome.points_at_worst,
+          step.outcome.points_not_safe,
+        ) == case.figures(order[..index + 1])
+      }
     }
-  }
+  })
 }
 
 test "raising the limit never gives a worse plan" (case: Case) {
   budget = each(budgets)
-  costs = List.filled_by(case.sites.size + 1, extra => {
-    case.cost(plan_for(case, 1 + extra, budget).steps.map(step => step.site))
-  })
+  with_planner(case, planner => {
+    costs = List.filled_by(case.sites.size + 1, extra => {
+      case.cost(Plan(planner, [], 1 + extra, budget).steps.map(step => step.site))
+    })
 
-  expect costs.reversed().is_sorted()
+    expect costs.reversed().is_sorted()
+  })
 }
 
 test "past the budget, a plan stops when no one site helps, though two would" {

@@ -1,6 +1,8 @@
 // Maps on which stations, sites and faults are from a fraction of a pixel to a name's length apart.
 import ./model { at }
 import ./places { Place }
+import ./plane { Point }
+import ./sample_places { named, named_by_index }
 import ./study { Study }
 
 // These are in quarters of a pixel.
@@ -24,26 +26,20 @@ const fault_names = ["West", "E", "Little Rift Valley", "WOODMAN"]
 
 pub fn Scene.study(self) -> Study {
   var rows = List<Place>()
-  for index, trace in @traces {
-    for (x, y) in trace.spots() {
-      rows.push(Place { name: fault_names[index], point: at(x, y) })
-    }
-  }
+  for index, trace in @traces { rows.append(named(fault_names[index], trace.points())) }
 
   // Two distant sites set the scale.
   frame = [-1456, 1456].map(x => Place { name: "Far{x}", point: at(x, -400) })
-  sites = as_places(@sites, site_names) + frame
-  Study(as_places(@stations, station_names), rows, sites, Int(@may_fail))
+  sites = named_by_index(points(@sites), i => site_names[i]) + frame
+  Study(named_by_index(points(@stations), i => station_names[i]), rows, sites, Int(@may_fail))
 }
 
-fn Trace.spots(self) -> List<(Int, Int)> {
+fn Trace.points(self) -> List<Point> {
   match self {
-    :coarse(spots) => spots.map(((x, y)) => (Int(x), Int(y)))
+    :coarse(spots) => points(spots)
     :fine(start, step, count) =>
-      List.filled_by(count + 1, i => (start.0 + i * step.0, start.1 + i * step.1))
+      List.filled_by(count + 1, i => at(start.0 + i * step.0, start.1 + i * step.1))
   }
 }
 
-fn as_places(spots: [Spot], names: [Str]) -> List<Place> {
-  List.filled_by(spots.size, i => Place { name: names[i], point: at(spots[i].0, spots[i].1) })
-}
+fn points(spots: [Spot]) -> List<Point> { spots.map(((x, y)) => at(x, y)) }
