@@ -17,12 +17,12 @@ test "a line is nearest at an end, beside a corner or where it crosses" {
   expect distance_to_box([(500.0, 0.0)]) == 99.0
 }
 
-type Position = Int where 0 <= it <= 160
-type Spots = List<(Position, Position)> where 1 <= it.size <= 6
-type Several = List<Spots> where it.size <= 6
+type Quarters = Int where 0 <= it <= 160  // In quarters of a pixel.
+type Positions = List<(Quarters, Quarters)> where 1 <= it.size <= 6
+type Several = List<Positions> where it.size <= 6
 
 test "the searches agree with measuring to every segment" (given: Several) {
-  points = given.map(spots => spots.map(((x, y)) => (F64(x) / 4.0, F64(y) / 4.0)))
+  points = given.map(positions => positions.map(((x, y)) => (F64(x) / 4.0, F64(y) / 4.0)))
   distances = points.map(line => box_frame.distance_to_line(line))
   all_pixels = points.map(pixels)
   lines = Lines(all_pixels.map(line => line[..]))

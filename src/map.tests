@@ -66,11 +66,11 @@ test "each fault runs through its points, which show their depth and standing" (
 
 test "each site shows its rank, and only the first is marked as best, on top" (network: Network) {
   image = Picture.read(draw(network.study()))
-  for index, choice in network.choices() {
-    tip = "{choice.site}: rank {index + 1}, worst depth {choice.worst}"
+  for index, site in network.ranking() {
+    tip = "{site.name}: rank {index + 1}, worst depth {site.worst}"
     image.expect_marker(
       tip,
-      position(choice.cell),
+      position(site.cell),
       if index == 0 { "Best new site" } else { "Other site" },
     )
     if index == 0 {
@@ -86,13 +86,13 @@ test "just the planned sites are highlighted, with their steps, over the other s
   image = Picture.read(draw(network.study(build: limit)))
   (order, _) = network.case().plan(limit)
   sites_from_top = image.map.filter(mark => mark.tip.contains(": rank ")).reversed()
-  for index, choice in network.choices() {
-    tip = "{choice.site}: rank {index + 1}, worst depth {choice.worst}"
+  for index, site in network.ranking() {
+    tip = "{site.name}: rank {index + 1}, worst depth {site.worst}"
     if order.find(index) is some(step) {
-      image.expect_marker("{tip}, step {step + 1}", position(choice.cell), "Planned site")
+      image.expect_marker("{tip}, step {step + 1}", position(site.cell), "Planned site")
       expect sites_from_top[step].tip == "{tip}, step {step + 1}"
     } else {
-      image.expect_marker(tip, position(choice.cell), "Other site")
+      image.expect_marker(tip, position(site.cell), "Other site")
     }
   }
 }

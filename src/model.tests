@@ -3,8 +3,8 @@
 import ./plane { Point }
 
 // On so small a grid, stations often line up or share a position.
-pub type Step = Int where -2 <= it <= 2
-pub data Cell { x: Step, y: Step }
+pub type CellCoordinate = Int where -2 <= it <= 2
+pub data Cell { x: CellCoordinate, y: CellCoordinate }
 pub type Cells = List<Cell> where it.size <= 9
 pub type FewCells = List<Cell> where 1 <= it.size <= 5
 pub type Failures = Int where 0 <= it <= 3

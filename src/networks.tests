@@ -11,7 +11,9 @@ pub data Network { stations: Cells, fault_points: FewCells, sites: FewCells, fai
 
 // A fault point, with its number along its fault.
 pub data Finding { fault: Text, number: Int, cell: Cell, depth: Int, standing: Text }
-pub data Choice { site: Text, cell: Cell, worst: Int, at_worst: Int, deepened: Int }
+
+// A site, with the figures that the ranking should give it.
+pub data ExpectedSite { name: Text, cell: Cell, worst: Int, at_worst: Int, deepened: Int }
 
 // A cell's position for the user. It's off center, so that x and y can't be swapped unnoticed.
 pub fn written(cell: Cell) -> (Int, Int) { (cell.x + 50, cell.y - 7) }
@@ -48,26 +50,26 @@ pub fn Network.findings(self) -> List<Finding> {
 }
 
 // The sites, best first.
-pub fn Network.choices(self) -> List<Choice> {
+pub fn Network.ranking(self) -> List<ExpectedSite> {
   total_before = @findings().sum(finding => finding.depth)
   List
     .filled_by(@sites.size, index => {
       cell = @sites[index]
       depths = @fault_points.map(point => depth_among(@stations + [cell], point)).sorted()
-      Choice {
-        site: site_name(index),
+      ExpectedSite {
+        name: site_name(index),
         cell,
         worst: depths[0],
         at_worst: depths.count(depth => depth == depths[0]),
         deepened: depths.sum() - total_before,
       }
     })
-    .sorted_by(choice => (-choice.worst, choice.at_worst, -choice.deepened))
+    .sorted_by(site => (-site.worst, site.at_worst, -site.deepened))
 }
 
 // These inputs as the plain planner takes them.
 pub fn Network.case(self) -> Case {
-  sites = @choices().map(choice => choice.cell)
+  sites = @ranking().map(site => site.cell)
   Case { stations: @stations, fault_points: @fault_points, sites, failures: @failures }
 }
 

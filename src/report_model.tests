@@ -70,11 +70,9 @@ pub fn expected_ranking(network: Network) -> List<Text> {
     "New sites (today the worst depth is {depths[0]}, at {points})",
     "Rank Site x y Worst depth Points at worst Points deepened",
   ]
-  for index, choice in network.choices() {
-    (x, y) = written(choice.cell)
-    lines.push(
-      "{index + 1} {choice.site} {x} {y} {choice.worst} {choice.at_worst} {choice.deepened}"
-    )
+  for index, site in network.ranking() {
+    (x, y) = written(site.cell)
+    lines.push("{index + 1} {site.name} {x} {y} {site.worst} {site.at_worst} {site.deepened}")
   }
 
   lines
@@ -88,10 +86,10 @@ pub fn expected_steps(network: Network, order: [Size], limit: Int) -> List<Text>
   }
 
   for index, rank in order {
-    choice = network.choices()[rank]
-    (x, y) = written(choice.cell)
+    site = network.ranking()[rank]
+    (x, y) = written(site.cell)
     (worst, at_worst, not_safe) = network.case().figures(order[..index + 1])
-    lines.push("{index + 1} {choice.site} {x} {y} {worst} {at_worst} {not_safe}")
+    lines.push("{index + 1} {site.name} {x} {y} {worst} {at_worst} {not_safe}")
   }
 
   lines

@@ -6,18 +6,18 @@ import ./sample_places { named, named_by_index }
 import ./study { Study }
 
 // These are in quarters of a pixel.
-type Position = Int where -160 <= it <= 160
-type Step = Int where -12 <= it <= 12
+type Quarters = Int where -160 <= it <= 160
+type Stride = Int where -12 <= it <= 12
 
-type Spot = (Position, Position)
-type Spots = List<Spot> where 1 <= it.size <= 4
-type StepCount = Int where 1 <= it <= 16
+type Position = (Quarters, Quarters)
+type Positions = List<Position> where 1 <= it.size <= 4
+type StrideCount = Int where 1 <= it <= 16
 
-// A fault is digitized coarsely, at any spots, or finely, in equal steps.
-type Trace = coarse(Spots) | fine(start: Spot, step: (Step, Step), count: StepCount)
+// A fault is digitized coarsely, at any positions, or finely, in equal strides.
+type Trace = coarse(Positions) | fine(start: Position, stride: (Stride, Stride), count: StrideCount)
 type Traces = List<Trace> where 1 <= it.size <= 4
 
-pub type Scene { stations: Spots, sites: Spots, traces: Traces, may_fail: Bool }
+pub type Scene { stations: Positions, sites: Positions, traces: Traces, may_fail: Bool }
 
 // Some have wide letters, and some narrow ones.
 const station_names = ["WMOW", "S1", "Little Hill", "HAW"]
@@ -36,10 +36,10 @@ pub fn Scene.study(self) -> Study {
 
 fn Trace.points(self) -> List<Point> {
   match self {
-    :coarse(spots) => points(spots)
-    :fine(start, step, count) =>
-      List.filled_by(count + 1, i => at(start.0 + i * step.0, start.1 + i * step.1))
+    :coarse(positions) => points(positions)
+    :fine(start, stride, count) =>
+      List.filled_by(count + 1, i => at(start.0 + i * stride.0, start.1 + i * stride.1))
   }
 }
 
-fn points(spots: [Spot]) -> List<Point> { spots.map(((x, y)) => at(x, y)) }
+fn points(positions: [Position]) -> List<Point> { positions.map(((x, y)) => at(x, y)) }
