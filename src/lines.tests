@@ -1,4 +1,4 @@
-import ./picture { Frame }
+import ./measures { Frame }
 
 const box = Patch { center: Pixel { x: 20.0, y: 20.0 }, half_width: 8.0, half_height: 3.0 }
 const box_frame = Frame { left: 12.0, right: 28.0, top: 17.0, bottom: 23.0 }

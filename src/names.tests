@@ -1,7 +1,9 @@
 // Where the names are on the map, as a reader would measure them.
+import ./fonts { Font }
 import ./map
+import ./measures { Frame }
 import ./model { at }
-import ./picture { Font, Frame, Mark, Picture }
+import ./picture { Mark, Picture }
 import ./places { Place }
 import ./sample_places { hexagon, named }
 import ./scenes { Scene }
@@ -18,7 +20,7 @@ test "faults that start at one junction each have their name by their own line" 
   image = picture_of([], west + named("East", [at(400, 200), at(550, 200)]))
   for (own, other) in [("West", "East"), ("East", "West")] {
     name = image.names().first_where(mark => mark.words == own) else panic("there's room")
-    frame = name.frame(:wide)
+    frame = Font.wide.frame(name)
     expect frame.distance_to_line(image.line_of(own).points)
       < frame.distance_to_line(image.line_of(other).points)
   }
@@ -37,7 +39,7 @@ test "a fault's name is nearer to its own line than to any other, and covers non
   lines = Map.of(study.faults, fault => (fault.name, image.line_of(fault.name)))
   for name in image.names() {
     own_line = lines.get(name.words) else continue
-    for frame in Font.all.map(font => name.frame(font)) {
+    for frame in Font.all.map(font => font.frame(name)) {
       own = frame.distance_to_line(own_line.points)
       for fault, line in lines {
         if fault == name.words { continue }
@@ -65,9 +67,9 @@ test "a station's or site's name is no nearer to another, to within a pixel" (sc
   for name in image.names() {
     if study.faults.any(fault => fault.name == name.words) { continue }
     own_marker = markers.get(name.words) else panic("a name is of something on the map")
-    for frame in Font.all.map(font => name.frame(font)) {
-      own = frame.distance_to_marker(own_marker)
-      for _, marker in markers { expect own <= frame.distance_to_marker(marker) + 1.0 }
+    for frame in Font.all.map(font => font.frame(name)) {
+      own = frame.distance_to(own_marker.center())
+      for _, marker in markers { expect own <= frame.distance_to(marker.center()) + 1.0 }
     }
   }
 }
@@ -95,7 +97,7 @@ test "a fault is named if there's a place for it beside any of its points" (scen
   centers =
     markers_by_name(study, image).map((_, marker) => marker.center()) + lines.values().join([])
   taken = centers.map(center => Frame.around(center, 18.1, 18.1))
-    + image.names().map(name => name.frame_of_width(ample_width(name.words)))
+    + image.names().map(name => fonts.frame_of_width(name, ample_width(name.words)))
   for fault, own_line in lines {
     other_lines = lines.filter((name, _) => name != fault).values()
     has_place = own_line.any(point => sides.any(side => {

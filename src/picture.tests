@@ -1,5 +1,6 @@
 // Reads a map back as a person would: positions by its numbered grid, and meanings by its legend.
 // Nothing here calls the code that draws it.
+import ./measures { Frame }
 import ./plane { Point }
 import ./units
 
@@ -16,128 +17,26 @@ pub data Mark {
   tip: Text,
 }
 
+pub fn Mark.center(self) -> (F64, F64) { measures.center_of(@points) }
+
 // Whether the box around this mark comes within a marker's radius of the other's first point.
 pub fn Mark.may_cover(self, other: Mark) -> Bool {
-  (x, y) = other.points[0]
-  @points.any(at => at.0 < x + 5.0)
-    and @points.any(at => at.0 > x - 5.0)
-    and @points.any(at => at.1 < y + 5.0)
-    and @points.any(at => at.1 > y - 5.0)
+  measures.is_near_box(other.points[0], @points, 5.0)
 }
 
 // The color that a shape paints at this pixel, if any. Words paint none.
 pub fn Mark.color_at(self, at: (F64, F64)) -> Text? {
   if @tag == "text" { return none }
   (to_outline, is_inside) = if @tag == "circle" {
-    beyond = distance(at, @points[0]) - @radius
+    beyond = measures.distance(at, @points[0]) - @radius
     (beyond.abs(), beyond < 0.0)
   } else {
-    edges = edges_through(if @tag == "polygon" { @points + [@points[0]] } else { @points })
-    (
-      edges.map(edge => distance_to_edge(at, edge)).min() else panic("a shape has a point"),
-      edges.count(edge => passes_left_of(at, edge)) % 2 == 1,
-    )
+    outline = if @tag == "polygon" { @points + [@points[0]] } else { @points }
+    (measures.distance_to_line(at, outline), measures.is_inside(at, outline))
   }
 
   if @stroke != "none" and to_outline <= @stroke_width / 2.0 { return @stroke }
   if @fill != "none" and is_inside { @fill } else { none }
-}
-
-data Edge { from: (F64, F64), to: (F64, F64) }
-
-// From each point to the next. The last edge has no length.
-fn edges_through(points: [(F64, F64)]) -> List<Edge> {
-  List.filled_by(points.size, i => Edge { from: points[i], to: points.get(i + 1) else points[i] })
-}
-
-fn distance(a: (F64, F64), b: (F64, F64)) -> F64 { (a.0 - b.0).hypot(a.1 - b.1) }
-
-fn distance_to_edge(at: (F64, F64), edge: Edge) -> F64 {
-  Edge { from, to } = edge
-  if from == to { return distance(at, from) }
-  (right, down) = (to.0 - from.0, to.1 - from.1)
-  along = ((at.0 - from.0) * right + (at.1 - from.1) * down) / (right * right + down * down)
-  share = along.clamp(0.0, 1.0)
-  distance(at, (from.0 + share * right, from.1 + share * down))
-}
-
-fn passes_left_of(at: (F64, F64), edge: Edge) -> Bool {
-  Edge { from, to } = edge
-  (from.1 > at.1) != (to.1 > at.1)
-    and from.0 + (to.0 - from.0) * (at.1 - from.1) / (to.1 - from.1) < at.0
-}
-
-// The widths of ASCII's characters from the space on, in tenths of a pixel. They're for 12-pixel
-// DejaVu Sans, which is among the widest of the usual fonts.
-const letter_widths = [
-  38, 48, 55, 100, 76, 114, 94, 33, 47, 47, 60, 100, 38, 43, 38, 40, 76, 76, 76, 76, 76, 76, 76, 76,
-  76, 76, 40, 40, 100, 100, 100, 64, 120, 82, 82, 84, 92, 76, 69, 93, 90, 35, 35, 79, 67, 104, 90,
-  95, 72, 95, 83, 76, 73, 88, 82, 119, 82, 73, 82, 47, 40, 47, 100, 60, 60, 74, 76, 66, 76, 74, 42,
-  76, 76, 33, 33, 70, 33, 117, 76, 73, 76, 76, 49, 62, 47, 76, 71, 98, 71, 71, 63, 76, 40, 76, 100,
-]
-
-// The viewer chooses the font.
-pub table Font | scale: F64 {
-  wide         | 1.0
-  narrow       | 0.8
-}
-
-pub data Frame { left: F64, right: F64, top: F64, bottom: F64 }
-
-pub fn Font.width(self, words: Str) -> F64 {
-  @scale * F64(words.bytes.sum(letter => letter_widths[letter - ' '])) / 10.0
-}
-
-// The edges of these words.
-pub fn Mark.frame(self, font: Font) -> Frame { @frame_of_width(font.width(@words)) }
-
-pub fn Mark.frame_of_width(self, width: F64) -> Frame {
-  (x, baseline) = @points[0]
-  left = match @anchor {
-    "start" => x
-    "end" => x - width
-    else => x - width / 2.0
-  }
-
-  Frame { left, right: left + width, top: baseline - 11.2, bottom: baseline + 2.8 }
-}
-
-pub fn Frame.around(center: (F64, F64), width: F64, height: F64) -> Frame {
-  (left, top) = (center.0 - width / 2.0, center.1 - height / 2.0)
-  Frame { left, right: left + width, top, bottom: top + height }
-}
-
-pub fn Frame.overlaps(self, other: Frame) -> Bool {
-  @left < other.right and other.left < @right and @top < other.bottom and other.top < @bottom
-}
-
-fn Frame.distance_to(self, at: (F64, F64)) -> F64 {
-  distance(at, (at.0.clamp(@left, @right), at.1.clamp(@top, @bottom)))
-}
-
-pub fn Frame.distance_to_marker(self, marker: Mark) -> F64 { @distance_to(marker.center()) }
-
-// Along an edge, the distance falls and then rises, so this closes in on its least by thirds.
-pub fn Frame.distance_to_line(self, points: [(F64, F64)]) -> F64 {
-  var least = F64.infinity()
-  for edge in edges_through(points) {
-    var from = edge.from, to = edge.to
-    while distance(from, to) > 0.001 {
-      (right, down) = ((to.0 - from.0) / 3.0, (to.1 - from.1) / 3.0)
-      first = (from.0 + right, from.1 + down)
-      second = (to.0 - right, to.1 - down)
-      if @distance_to(first) < @distance_to(second) { to = second } else { from = first }
-    }
-
-    least = min(least, @distance_to(from))
-  }
-
-  least
-}
-
-pub fn Mark.center(self) -> (F64, F64) {
-  count = F64(@points.size)
-  (@points.sum(at => at.0) / count, @points.sum(at => at.1) / count)
 }
 
 // The marks in the order that they're drawn.
