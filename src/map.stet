@@ -1,8 +1,8 @@
 // Draws a study as an SVG map.
 import markup
 import ./faults { Fault, Standing }
-import ./labels { Feature, Layout }
 import ./legend
+import ./names { Feature, Layout }
 import ./places
 import ./plane { Point }
 import ./shapes { number }
@@ -200,7 +200,7 @@ fn draw_names(study: Study, view: Viewport) -> List<Html> {
   var layout =
     Layout(viewport.width, view.height, marked_points(study).map(point => view.pixel(point)))
   fault_names = layout.place_all(fault_lines, :fault)
-  (fault_names + layout.place_all(markers, :station_or_site)).map(label => {
-    shapes.with_halo(shapes.text(label.name, label.at, label.anchor))
+  (fault_names + layout.place_all(markers, :station_or_site)).map(name => {
+    shapes.with_halo(shapes.text(name.text, name.at, name.anchor))
   })
 }

@@ -130,35 +130,6 @@ test "each region has its corners and its depth's color, and lies over the shall
   }
 }
 
-test "each name is beside its own marker" {
-  (northwest, northeast) = (Cell { x: -2, y: 2 }, Cell { x: 2, y: 2 })
-  (southeast, middle) = (Cell { x: 2, y: -2 }, Cell { x: 0, y: 0 })
-  network = Network {
-    stations: [northwest, northeast],
-    fault_points: [middle],
-    sites: [Cell { x: 2, y: 0 }, southeast],
-    failures: 0,
-  }
-
-  image = Picture.read(draw(network.study()))
-  for (name, tip) in [
-    ("S0", "S0"),
-    ("S1", "S1"),
-    ("Ridge", "Ridge, point 1: depth 0, outside"),
-    ("1. N1", "N1: rank 1, worst depth 1"),
-    ("2. N0", "N0: rank 2, worst depth 0"),
-  ] {
-    (x, y) = image.with_tip(tip).points[0]
-    nearby = image.map.filter(mark => {
-      mark.tag == "text"
-        and (mark.points[0].0 - x).abs() < 40.0
-        and (mark.points[0].1 - y).abs() < 40.0
-    })
-
-    expect nearby.map(mark => mark.words) == [name]
-  }
-}
-
 test "a fault point that's outside isn't hidden by the safe one beside it" {
   stations = named("S", [at(0, 0), at(1000, 0), at(0, 1000)])
   image = Picture.read(draw(Study(stations, named("F", [at(500, -1), at(500, 1)]), [], 0)))

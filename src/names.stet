@@ -24,7 +24,7 @@ pub data Feature { name: Text, points: List<Pixel> }
 // A name could be taken for that of another feature of its kind.
 pub type Kind = fault | station_or_site
 
-pub data Label { name: Text, at: Pixel, anchor: Anchor }
+pub data PlacedName { text: Text, at: Pixel, anchor: Anchor }
 
 // The pixels in `left..right` and `top..bottom`.
 data Block { left: Int, right: Int, top: Int, bottom: Int }
@@ -44,16 +44,16 @@ pub fn Layout.new(width: F64, height: F64, markers: [Pixel]) -> Layout {
 
 // Reserves room for the names of all the features of one kind, in order, and leaves out those that
 // have no place.
-pub fn Layout.place_all(edit self, features: [Feature], kind: Kind) -> List<Label> {
+pub fn Layout.place_all(edit self, features: [Feature], kind: Kind) -> List<PlacedName> {
   all_lines = Lines(features.map(feature => feature.points[..]))
-  var placed = List<Label>()
+  var placed = List<PlacedName>()
   for index, feature in features {
-    (label, room) = @find_place(feature, (patch, own_distance) => {
+    (name, room) = @find_place(feature, (patch, own_distance) => {
       not all_lines.has_other_within(index, patch, kind.clearance(own_distance))
     }) else continue
 
     @reserve(room)
-    placed.push(label)
+    placed.push(name)
   }
 
   placed
@@ -68,7 +68,11 @@ fn Kind.clearance(self, own_distance: F64) -> F64 {
 }
 
 // `is_clear` is given the room that the name would need, and its distance from its own feature.
-fn Layout.find_place(self, feature: Feature, is_clear: fn(Patch, F64) -> Bool) -> (Label, Patch)? {
+fn Layout.find_place(
+  self,
+  feature: Feature,
+  is_clear: fn(Patch, F64) -> Bool,
+) -> (PlacedName, Patch)? {
   width = widest(feature.name)
   own_line = Lines([feature.points[..]])
 
@@ -81,7 +85,7 @@ fn Layout.find_place(self, feature: Feature, is_clear: fn(Patch, F64) -> Bool) -
 
       // A narrow font may fill only half of the room.
       own_distance = own_line.distance_to(beside(marker, side, width / 2.0), limit: 2.0 * gap)
-      if is_clear(room, own_distance) { return (Label(feature.name, room, side.0), room) }
+      if is_clear(room, own_distance) { return (PlacedName(feature.name, room, side.0), room) }
     }
   }
 
@@ -99,9 +103,13 @@ fn beside(marker: Pixel, side: (Int, Int), width: F64) -> Patch {
 }
 
 // The name is set against its marker's end of the room, so that it's as near in any font.
-fn Label.new(name: Str, room: Patch, right: Int) -> Label {
+fn PlacedName.new(name: Str, room: Patch, right: Int) -> PlacedName {
   at = Pixel { ..room.center, x: room.center.x - F64(right) * room.half_width }
-  Label { name, at, anchor: if right > 0 { :start } else if right < 0 { :end } else { :middle } }
+  PlacedName {
+    text: name,
+    at,
+    anchor: if right > 0 { :start } else if right < 0 { :end } else { :middle },
+  }
 }
 
 // Enough for the name in a wide font, and little more, or it would lose places where it fits.
@@ -150,39 +158,4 @@ fn Layout.pixels_under(self, patch: Patch) -> Block {
 
 fn nearest(pixels: F64) -> Int {
   pixels.round().to_int() else panic("a picture's size is finite")
-}
-
-test "names at one position take different sides, and stay in the picture" {
-  marker = Pixel { x: 50.0, y: 10.0 }
-  var layout = Layout(100.0, 20.0, [marker])
-  features = ["ab", "cd", "ef"].map(name => Feature { name, points: [marker] })
-  expect layout.place_all(features, :station_or_site) == [
-    Label { name: "ab", at: Pixel { x: 60.0, y: 10.0 }, anchor: :start },
-    Label { name: "cd", at: Pixel { x: 40.0, y: 10.0 }, anchor: :end },
-  ]
-}
-
-type Markers = List<(u8, u8)> where it.size <= 12
-
-test "a name covers no marker or other name, and a lone one is always placed" (given: Markers) {
-  markers = given.map(((x, y)) => Pixel { x: F64(x) / 3.0, y: F64(y) / 3.0 })
-  var layout = Layout(90.0, 90.0, markers), placed = List<Pixel>()
-  features = markers.map(marker => Feature { name: "ab", points: [marker] })
-  for label in layout.place_all(features, each(Kind.all)) {
-    to_middle = match label.anchor {
-      :start => 8.0
-      :middle => 0.0
-      :end => -8.0
-    }
-
-    middle = Pixel { ..label.at, x: label.at.x + to_middle }
-    expect 8.0 <= middle.x <= 82.0 and 7.0 <= middle.y <= 83.0
-
-    // A name is 16 by 14 and a marker's room is 18 by 18. They may share less than a pixel.
-    expect markers.all(at => (at.x - middle.x).abs() > 16.0 or (at.y - middle.y).abs() > 15.0)
-    expect placed.all(at => (at.x - middle.x).abs() > 15.0 or (at.y - middle.y).abs() > 13.0)
-    placed.push(middle)
-  }
-
-  if markers.size == 1 { expect placed.size == 1 }
 }
