@@ -1,10 +1,10 @@
 // Writes a study as text for a terminal.
-import unicode { Align }
 import ./faults { Fault }
 import ./places { Place }
 import ./plans { Plan }
 import ./regions { Region }
-import ./stretches
+import ./sections { Entry, Section, left, right }
+import ./stretches { Stretch }
 import ./study { Study }
 import ./survey { Outage }
 import ./units
@@ -26,17 +26,17 @@ pub fn write(study: Study, by_stretches: Bool) -> Text {
 }
 
 fn regions_section(study: Study) -> Text {
-  var rows: List<List<Text>> = [["Depth", "Failures survived", "Area", "Shape"]]
+  var section = Section("Nested regions")
   for region in study.regions {
-    rows.push([
-      "{region.depth}",
-      "{region.depth - 1}",
-      units.write_area(region.area()),
-      shape(region),
+    section.add_row([
+      right("Depth", "{region.depth}"),
+      right("Failures survived", "{region.depth - 1}"),
+      right("Area", units.write_area(region.area())),
+      left("Shape", shape(region)),
     ])
   }
 
-  section("Nested regions", rows, [:right, :right, :right])
+  section.write()
 }
 
 fn shape(region: Region) -> Text {
@@ -49,65 +49,75 @@ fn shape(region: Region) -> Text {
 
 fn safe_ground_section(study: Study) -> Text {
   region = study.safe_region() else return "Safe ground: none\n"
-  var rows: List<List<Text>> = [["x", "y"]]
-  for corner in region.corners { rows.push([units.write(corner.x), units.write(corner.y)]) }
-  section("Safe ground: {shape(region)}", rows, [])
+  var section = Section("Safe ground: {shape(region)}")
+  for corner in region.corners {
+    section.add_row([left("x", units.write(corner.x)), left("y", units.write(corner.y))])
+  }
+
+  section.write()
 }
 
 fn fault_section(study: Study, fault: Fault, by_stretches: Bool) -> Text {
   standing = faults.standing(fault.depth, study.failures)
-  title = "Fault {fault.name}: depth {fault.depth}, {standing.label}"
+  var section = Section("Fault {fault.name}: depth {fault.depth}, {standing.label}")
   if by_stretches {
-    section(title, stretch_rows(study, fault), [:right, :right, :right, :right, :right, :right])
+    for stretch in stretches.gather(fault.points) {
+      add_finding(
+        edit section,
+        study,
+        locate_stretch(fault, stretch),
+        stretch.depth,
+        stretch.outages,
+      )
+    }
   } else {
-    section(title, point_rows(study, fault), [:right, :right, :right, :right])
-  }
-}
-
-fn point_rows(study: Study, fault: Fault) -> List<List<Text>> {
-  var rows: List<List<Text>> = [["Point", "x", "y", "Depth", "Standing", "Exposed by losing"]]
-  for index, along in fault.points {
-    location: List<Text> = ["{index + 1}", units.write(along.point.x), units.write(along.point.y)]
-    add_finding(edit rows, study, location, along.depth, along.outages)
+    for index, along in fault.points {
+      add_finding(edit section, study, locate_point(fault, index), along.depth, along.outages)
+    }
   }
 
-  rows
+  section.write()
 }
 
-fn stretch_rows(study: Study, fault: Fault) -> List<List<Text>> {
-  var rows: List<List<Text>> = [
-    ["Points", "From x", "From y", "To x", "To y", "Depth", "Standing", "Exposed by losing"],
+fn locate_point(fault: Fault, index: Size) -> List<Entry> {
+  point = fault.points[index].point
+  [
+    right("Point", "{index + 1}"),
+    right("x", units.write(point.x)),
+    right("y", units.write(point.y)),
   ]
-  for stretch in stretches.gather(fault.points) {
-    (first, last) = (stretch.first + 1, stretch.last + 1)
-    (from, to) = (fault.points[stretch.first].point, fault.points[stretch.last].point)
-    location: List<Text> = [
-      if first == last { "{first}" } else { "{first}-{last}" },
-      units.write(from.x),
-      units.write(from.y),
-      units.write(to.x),
-      units.write(to.y),
-    ]
-    add_finding(edit rows, study, location, stretch.depth, stretch.outages)
-  }
-
-  rows
 }
 
-// Adds a row that starts with the cells of `location`, and one more for each outage after the
-// first.
+fn locate_stretch(fault: Fault, stretch: Stretch) -> List<Entry> {
+  (first, last) = (stretch.first + 1, stretch.last + 1)
+  (from, to) = (fault.points[stretch.first].point, fault.points[stretch.last].point)
+  [
+    right("Points", if first == last { "{first}" } else { "{first}-{last}" }),
+    right("From x", units.write(from.x)),
+    right("From y", units.write(from.y)),
+    right("To x", units.write(to.x)),
+    right("To y", units.write(to.y)),
+  ]
+}
+
+// Adds a row that starts with `location`, and has a line for each outage.
 fn add_finding(
-  edit rows: List<List<Text>>,
+  edit section: Section,
   study: Study,
-  location: [Text],
+  take location: List<Entry>,
   depth: Size,
   outages: [Outage],
 ) {
-  names = outages.map(outage => outage_names(study.stations, outage))
-  cells = location + ["{depth}", faults.standing(depth, study.failures).label]
-  rows.push(cells + names.first_items(1))
-  for later in 1..names.size {
-    rows.push(List.filled(cells.size, "") + ["or {names[later]}"])
+  first = outages.first().map(outage => outage_names(study.stations, outage))
+  section.add_row(
+    location + [
+      right("Depth", "{depth}"),
+      left("Standing", faults.standing(depth, study.failures).label),
+      left("Exposed by losing", first else ""),
+    ]
+  )
+  for later in 1..outages.size {
+    section.continue_row("or {outage_names(study.stations, outages[later])}")
   }
 }
 
@@ -122,75 +132,59 @@ fn quote_if_needed(name: Str) -> Text {
 }
 
 fn ranking_section(study: Study) -> Text {
-  var rows: List<List<Text>> = [
-    ["Rank", "Site", "x", "y", "Worst depth", "Points at worst", "Points deepened"],
-  ]
-  for index, prospect in study.ranking {
-    site = study.sites[prospect.site]
-    rows.push([
-      "{index + 1}",
-      site.name,
-      units.write(site.point.x),
-      units.write(site.point.y),
-      "{prospect.worst_depth}",
-      "{prospect.points_at_worst}",
-      "{prospect.points_deepened}",
-    ])
-  }
-
   depths = study.faults.flat_map(fault => fault.points.map(along => along.depth))
   worst = depths.min() else panic("sites are only ranked when there are faults")
   points = depths.count(depth => depth == worst).with_noun("fault point", "fault points")
-  title = "New sites (today the worst depth is {worst}, at {points})"
-  section(title, rows, [:right, :left, :right, :right, :right, :right, :right])
+  var section = Section("New sites (today the worst depth is {worst}, at {points})")
+  for index, prospect in study.ranking {
+    site = study.sites[prospect.site]
+    section.add_row([
+      right("Rank", "{index + 1}"),
+      left("Site", site.name),
+      right("x", units.write(site.point.x)),
+      right("y", units.write(site.point.y)),
+      right("Worst depth", "{prospect.worst_depth}"),
+      right("Points at worst", "{prospect.points_at_worst}"),
+      right("Points deepened", "{prospect.points_deepened}"),
+    ])
+  }
+
+  section.write()
 }
 
 fn plan_section(study: Study, plan: Plan) -> Text {
   stations = plan.steps.size.with_noun("new station", "new stations")
   verdict = if plan.is_best { "the best" } else { "perhaps not the best" }
-  title = "Plan: {stations}, {verdict} of up to {plan.limit}"
-  if plan.steps.is_empty() { return "{title}\n" }
-
-  var rows: List<List<Text>> = [
-    ["Step", "Site", "x", "y", "Worst depth", "Points at worst", "Points not safe"],
-  ]
+  var section = Section("Plan: {stations}, {verdict} of up to {plan.limit}")
   for index, step in plan.steps {
     site = study.sites[study.ranking[step.site].site]
-    rows.push([
-      "{index + 1}",
-      site.name,
-      units.write(site.point.x),
-      units.write(site.point.y),
-      "{step.outcome.worst_depth}",
-      "{step.outcome.points_at_worst}",
-      "{step.outcome.points_not_safe}",
+    section.add_row([
+      right("Step", "{index + 1}"),
+      left("Site", site.name),
+      right("x", units.write(site.point.x)),
+      right("y", units.write(site.point.y)),
+      right("Worst depth", "{step.outcome.worst_depth}"),
+      right("Points at worst", "{step.outcome.points_at_worst}"),
+      right("Points not safe", "{step.outcome.points_not_safe}"),
     ])
   }
 
-  section(title, rows, [:right, :left, :right, :right, :right, :right, :right])
+  section.write()
 }
 
 fn planned_faults_section(study: Study, plan: Plan) -> Text {
-  var rows: List<List<Text>> = [
-    ["Fault", "Depth today", "Depth", "Standing", "Points outside", "Points at risk"],
-  ]
+  var section = Section("Faults with the plan")
   for index, fault in study.faults {
     planned = plan.faults[index]
-    rows.push([
-      fault.name,
-      "{fault.depth}",
-      "{planned.depth}",
-      faults.standing(planned.depth, study.failures).label,
-      "{planned.points_outside}",
-      "{planned.points_at_risk}",
+    section.add_row([
+      left("Fault", fault.name),
+      right("Depth today", "{fault.depth}"),
+      right("Depth", "{planned.depth}"),
+      left("Standing", faults.standing(planned.depth, study.failures).label),
+      right("Points outside", "{planned.points_outside}"),
+      right("Points at risk", "{planned.points_at_risk}"),
     ])
   }
 
-  section("Faults with the plan", rows, [:left, :right, :right, :left, :right, :right])
-}
-
-fn section(title: Str, rows: [List<Text>], alignments: [Align]) -> Text {
-  var text = "{title}\n"
-  for line in unicode.format_table(rows, alignments).lines() { text.add("  {line}\n") }
-  text
+  section.write()
 }
