@@ -5,6 +5,7 @@ import ./outcomes { Outcome }
 import ./plane { Point }
 import ./survey { Survey }
 import ./terms { Figures }
+import ./worst { Worst }
 
 part proofs/choices
 
@@ -152,7 +153,7 @@ fn Planner.deciding_points(self, depths: [Size], limit: Size) -> List<Size> {
   claim every i in result { i < @fault_points.size }
   claim result.map(i => @fault_points[i]) == points_that_decide(self, limit)
 
-  deepest = max(Outcome(depths, @failures).worst_depth + limit, @failures)
+  deepest = max(Worst(depths).depth + limit, @failures)
   var deciding = List<Size>()
   for done, depth in depths {
     if depth <= deepest { deciding.push(done) }

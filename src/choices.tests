@@ -1,5 +1,6 @@
 import ./model { at }
 import ./plan_model { Case }
+import ./worst { Worst }
 
 const square = [at(0, 0), at(10, 0), at(10, 10), at(0, 10)]
 
@@ -19,9 +20,9 @@ test "the best pair needn't have the best single site, so adding one at a time c
 }
 
 fn expect_choice(case: Case, found: Choice, expected: [Size]) {
-  Outcome { worst_depth, points_at_worst, points_not_safe } = found.outcome
+  Outcome { worst, points_not_safe } = found.outcome
   expect found.sites == expected
-  expect (worst_depth, points_at_worst, points_not_safe) == case.figures(expected)
+  expect (worst.depth, worst.points, points_not_safe) == case.figures(expected)
 }
 
 test "the best set, and the sites added to it, match a plain planner's" (case: Case) {
@@ -43,6 +44,6 @@ test "a point is left out of the search only if it's safe and can't become the w
     planner = Planner { stations, fault_points, sites, failures }
     expect planner.deciding_points([0, 2, 3, 4], 2).size == deciding
     expect planner.best_set(2).outcome
-      == Outcome { worst_depth: 2, points_at_worst: 2, points_not_safe }
+      == Outcome { worst: Worst { depth: 2, points: 2 }, points_not_safe }
   }
 }

@@ -174,7 +174,7 @@ fn draw_site(
 ) -> Html {
   prospect = study.ranking[index]
   site = study.sites[prospect.site]
-  tip = "{site.name}: rank {index + 1}, worst depth {prospect.worst_depth}{detail}"
+  tip = "{site.name}: rank {index + 1}, worst depth {prospect.worst.depth}{detail}"
   shapes.with_tip(tip, shapes.site(view.pixel(site.point), is_highlighted))
 }
 

@@ -4,26 +4,27 @@ import ./faults
 import ./plane { Point }
 import ./survey { Survey }
 import ./terms { Figures }
+import ./worst { Worst }
 
 part proofs/outcomes
 
 // Each survey is as large as the network, so only this many are in memory at a time.
 const batch_size = 64
 
-pub data Outcome { worst_depth: Size, points_at_worst: Size, points_not_safe: Size }
+pub data Outcome { worst: Worst, points_not_safe: Size }
 
 pub spec fn Outcome.figures(self) -> Figures {
   Figures {
-    worst_depth: @worst_depth,
-    points_at_worst: @points_at_worst,
+    worst_depth: @worst.depth,
+    points_at_worst: @worst.points,
     points_not_safe: @points_not_safe,
   }
 }
 
 pub spec fn sums_up(depths: [Size], failures: Int, outcome: Outcome) -> Bool {
-  depths.has(outcome.worst_depth)
-    and (every depth in depths { depth >= outcome.worst_depth })
-    and outcome.points_at_worst == depths.count(depth => depth == outcome.worst_depth)
+  depths.has(outcome.worst.depth)
+    and (every depth in depths { depth >= outcome.worst.depth })
+    and outcome.worst.points == depths.count(depth => depth == outcome.worst.depth)
     and outcome.points_not_safe == depths.count(depth => depth <= failures)
 }
 
@@ -31,26 +32,19 @@ pub spec fn sums_up(depths: [Size], failures: Int, outcome: Outcome) -> Bool {
 pub fn Outcome.new(depths: [Size], failures: Size) -> Outcome {
   claim sums_up(depths, failures, result)
 
-  worst_depth = depths.min() else panic("there's at least one fault point")
   Outcome {
-    worst_depth,
-    points_at_worst: depths.count(depth => depth == worst_depth),
+    worst: Worst(depths),
     points_not_safe: depths.count(depth => faults.standing(depth, failures) is not :safe),
   }
 }
 
 // The better of two outcomes has the smaller key.
-pub fn Outcome.key(self) -> (Int, Int, Int) { (-@worst_depth, @points_at_worst, @points_not_safe) }
+pub fn Outcome.key(self) -> (Int, Int, Int) { (-@worst.depth, @worst.points, @points_not_safe) }
 
 // The outcome for two groups of fault points together.
 fn Outcome.joined(self, other: Outcome) -> Outcome {
-  worst_depth = min(@worst_depth, other.worst_depth)
-  var points_at_worst = 0
-  if @worst_depth == worst_depth { points_at_worst += @points_at_worst }
-  if other.worst_depth == worst_depth { points_at_worst += other.points_at_worst }
   Outcome {
-    worst_depth,
-    points_at_worst,
+    worst: @worst.joined(other.worst),
     points_not_safe: @points_not_safe + other.points_not_safe,
   }
 }

@@ -2,8 +2,8 @@ import ./model { Cell, Cells }
 
 test "a point is safe only if it's deeper than the failures" {
   expect Outcome([3, 1, 2, 1, 4], 2)
-    == Outcome { worst_depth: 1, points_at_worst: 2, points_not_safe: 3 }
-  expect Outcome([0, 1], 0) == Outcome { worst_depth: 0, points_at_worst: 1, points_not_safe: 1 }
+    == Outcome { worst: Worst { depth: 1, points: 2 }, points_not_safe: 3 }
+  expect Outcome([0, 1], 0) == Outcome { worst: Worst { depth: 0, points: 1 }, points_not_safe: 1 }
 }
 
 test "the worst depth counts most, then the points at it, then those that aren't safe" {
@@ -25,8 +25,7 @@ test "each site's outcome matches building it, even across batches" (
   expected = sites.map(site => {
     depths = points.map(point => model.depth(stations + [site], point)).sorted()
     Outcome {
-      worst_depth: depths[0],
-      points_at_worst: copies * depths.count(depth => depth == depths[0]),
+      worst: Worst { depth: depths[0], points: copies * depths.count(depth => depth == depths[0]) },
       points_not_safe: copies * depths.count(depth => depth <= 1),
     }
   })

@@ -23,11 +23,8 @@ test "a plan matches a plain planner's, within the budget or past it" (case: Cas
       order = plan.steps.map(step => step.site)
       expect (order, plan.is_best) == case.plan(limit, budget)
       for index, step in plan.steps {
-        expect (
-          step.outcome.worst_depth,
-          step.outcome.points_at_worst,
-          step.outcome.points_not_safe,
-        ) == case.figures(order[..index + 1])
+        expect (step.outcome.worst.depth, step.outcome.worst.points, step.outcome.points_not_safe)
+          == case.figures(order[..index + 1])
       }
     }
   })

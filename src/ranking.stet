@@ -2,12 +2,12 @@
 import ./plane { Point }
 import ./survey { Survey }
 import ./terms
+import ./worst { Worst }
 
 // The state of the fault points once a site has its station.
 pub data Prospect {
   site: Size,  // The site's position in the list of sites.
-  worst_depth: Size,
-  points_at_worst: Size,
+  worst: Worst,
   points_deepened: Size,
 }
 
@@ -28,10 +28,10 @@ pub spec fn is_ranking(
         and terms.is_worst_depth(
           stations + [sites[prospect.site]],
           fault_points,
-          prospect.worst_depth,
+          prospect.worst.depth,
         )
     })
-    and every i in 1..ranked.size { ranked[i - 1].worst_depth >= ranked[i].worst_depth }
+    and every i in 1..ranked.size { ranked[i - 1].worst.depth >= ranked[i].worst.depth }
 }
 
 // Returns a prospect for each site, best first.
@@ -40,7 +40,7 @@ pub fn rank(stations: [Point], fault_points: [Point], sites: [Point]) -> List<Pr
   claim is_ranking(stations, fault_points, sites, result)
 
   prospects(stations, fault_points, sites).sorted_by(prospect => {
-    (-prospect.worst_depth, prospect.points_at_worst, -prospect.points_deepened, prospect.site)
+    (-prospect.worst.depth, prospect.worst.points, -prospect.points_deepened, prospect.site)
   })
 }
 
@@ -50,23 +50,23 @@ fn prospects(stations: [Point], fault_points: [Point], sites: [Point]) -> List<P
   claim result.size == sites.size
   claim every site in 0..sites.size {
     result[site].site == site
-      and terms.is_worst_depth(stations + [sites[site]], fault_points, result[site].worst_depth)
+      and terms.is_worst_depth(stations + [sites[site]], fault_points, result[site].worst.depth)
   }
 
   var found = List.filled_by(sites.size, site => {
-    Prospect { site, worst_depth: stations.size + 1, points_at_worst: 0, points_deepened: 0 }
+    Prospect { site, worst: Worst { depth: stations.size + 1, points: 0 }, points_deepened: 0 }
   })
 
   for done, point in fault_points {
     invariant every site in 0..sites.size {
       found[site].site == site
         and if done == 0 {
-          found[site].worst_depth == stations.size + 1
+          found[site].worst.depth == stations.size + 1
         } else {
           terms.is_worst_depth(
             stations + [sites[site]],
             fault_points[..done],
-            found[site].worst_depth,
+            found[site].worst.depth,
           )
         }
     }
@@ -81,11 +81,6 @@ fn prospects(stations: [Point], fault_points: [Point], sites: [Point]) -> List<P
 }
 
 fn Prospect.add_point(edit self, depth_before: Size, depth: Size) {
-  if depth < @worst_depth {
-    @worst_depth = depth
-    @points_at_worst = 0
-  }
-
-  if depth == @worst_depth { @points_at_worst += 1 }
+  @worst = @worst.joined(Worst { depth, points: 1 })
   if depth > depth_before { @points_deepened += 1 }
 }

@@ -26,15 +26,14 @@ test "the ranking matches building each site and measuring again" (
     worst_depth = depths.sorted()[0]
     expected.push(Prospect {
       site,
-      worst_depth,
-      points_at_worst: depths.count(depth => depth == worst_depth),
+      worst: Worst { depth: worst_depth, points: depths.count(depth => depth == worst_depth) },
       points_deepened: depths.sum() - points.sum(point => model.depth(stations, point)),
     })
   }
 
   // The sorts are stable, so the last one counts most.
   expected.sort_by(prospect => -prospect.points_deepened)
-  expected.sort_by(prospect => prospect.points_at_worst)
-  expected.sort_by(prospect => -prospect.worst_depth)
+  expected.sort_by(prospect => prospect.worst.points)
+  expected.sort_by(prospect => -prospect.worst.depth)
   expect rank(stations, points, sites) == expected
 }

@@ -8,6 +8,7 @@ import ./stretches { Stretch }
 import ./study { Study }
 import ./survey { Outage }
 import ./units
+import ./worst { Worst }
 
 pub fn write(study: Study, by_stretches: Bool) -> Text {
   var sections: List<Text> = [
@@ -132,10 +133,9 @@ fn quote_if_needed(name: Str) -> Text {
 }
 
 fn ranking_section(study: Study) -> Text {
-  depths = study.faults.flat_map(fault => fault.points.map(along => along.depth))
-  worst = depths.min() else panic("sites are only ranked when there are faults")
-  points = depths.count(depth => depth == worst).with_noun("fault point", "fault points")
-  var section = Section("New sites (today the worst depth is {worst}, at {points})")
+  today = Worst(study.faults.flat_map(fault => fault.points.map(along => along.depth)))
+  points = today.points.with_noun("fault point", "fault points")
+  var section = Section("New sites (today the worst depth is {today.depth}, at {points})")
   for index, prospect in study.ranking {
     site = study.sites[prospect.site]
     section.add_row([
@@ -143,8 +143,8 @@ fn ranking_section(study: Study) -> Text {
       left("Site", site.name),
       right("x", units.write(site.point.x)),
       right("y", units.write(site.point.y)),
-      right("Worst depth", "{prospect.worst_depth}"),
-      right("Points at worst", "{prospect.points_at_worst}"),
+      right("Worst depth", "{prospect.worst.depth}"),
+      right("Points at worst", "{prospect.worst.points}"),
       right("Points deepened", "{prospect.points_deepened}"),
     ])
   }
@@ -163,8 +163,8 @@ fn plan_section(study: Study, plan: Plan) -> Text {
       left("Site", site.name),
       right("x", units.write(site.point.x)),
       right("y", units.write(site.point.y)),
-      right("Worst depth", "{step.outcome.worst_depth}"),
-      right("Points at worst", "{step.outcome.points_at_worst}"),
+      right("Worst depth", "{step.outcome.worst.depth}"),
+      right("Points at worst", "{step.outcome.worst.points}"),
       right("Points not safe", "{step.outcome.points_not_safe}"),
     ])
   }

@@ -30,5 +30,5 @@ proof fn halves_join(
   unfold terms.figures(stations, points[..half], failures)
   unfold terms.figures(stations, points[half..], failures)
   prove points == points[..half] + points[half..]
-  prove both.worst_depth == terms.worst_depth(stations, points)
+  prove both.worst.depth == terms.worst_depth(stations, points)
 }
