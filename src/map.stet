@@ -49,7 +49,7 @@ pub fn draw(study: Study) -> Text {
 }
 
 fn marked_points(study: Study) -> List<Point> {
-  places.points(study.stations) + places.points(study.sites) + fault_points(study)
+  places.points(study.stations) + study.sites.map(site => site.place.point) + fault_points(study)
 }
 
 fn fault_points(study: Study) -> List<Point> {
@@ -150,7 +150,7 @@ fn draw_sites(study: Study, view: Viewport) -> List<Html> {
   }
 
   var parts = List<Html>()
-  for index in reverse 0..study.ranking.size {
+  for index in reverse 0..study.sites.size {
     if not highlighted.has(index) {
       parts.push(draw_site(study, view, index, is_highlighted: false))
     }
@@ -164,7 +164,6 @@ fn draw_sites(study: Study, view: Viewport) -> List<Html> {
   parts
 }
 
-// Draws the site at this position in the ranking.
 fn draw_site(
   study: Study,
   view: Viewport,
@@ -172,10 +171,9 @@ fn draw_site(
   is_highlighted: Bool,
   detail: Str = "",
 ) -> Html {
-  prospect = study.ranking[index]
-  site = study.sites[prospect.site]
-  tip = "{site.name}: rank {index + 1}, worst depth {prospect.worst.depth}{detail}"
-  shapes.with_tip(tip, shapes.site(view.pixel(site.point), is_highlighted))
+  site = study.sites[index]
+  tip = "{site.place.name}: rank {index + 1}, worst depth {site.worst.depth}{detail}"
+  shapes.with_tip(tip, shapes.site(view.pixel(site.place.point), is_highlighted))
 }
 
 fn draw_stations(study: Study, view: Viewport) -> List<Html> {
@@ -192,9 +190,9 @@ fn draw_names(study: Study, view: Viewport) -> List<Html> {
     Feature { name: station.name, points: [view.pixel(station.point)] }
   })
 
-  for index, prospect in study.ranking {
-    site = study.sites[prospect.site]
-    markers.push(Feature { name: "{index + 1}. {site.name}", points: [view.pixel(site.point)] })
+  for index, site in study.sites {
+    name = "{index + 1}. {site.place.name}"
+    markers.push(Feature { name, points: [view.pixel(site.place.point)] })
   }
 
   var layout =

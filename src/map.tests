@@ -1,8 +1,8 @@
 import ./model { Cell, Cells, at }
-import ./networks { Network, position, station_name }
+import ./networks { Network, position, site_name, station_name }
 import ./picture { Mark, Picture }
 import ./places { Place }
-import ./sample_places { hexagon, named }
+import ./sample_places { hexagon, named, named_by_index }
 import ./scenes { Scene }
 
 test "regions are drawn where they are, and the safe one is outlined" {
@@ -148,7 +148,8 @@ test "nothing covers a fault point's warning, except one that's as grave" (netwo
 
   // A distant site shrinks the network until its markers all overlap.
   distant = named("Far", [at(each(60, 1000) * 1_000_000_000, 0)])
-  marks = Picture.read(draw(Study(found.stations, rows, found.sites + distant, found.failures))).map
+  sites = named_by_index(network.sites.map(position), site_name) + distant
+  marks = Picture.read(draw(Study(found.stations, rows, sites, found.failures))).map
   for index, mark in marks {
     for above in marks[index + 1..] {
       if warning_level(above) < warning_level(mark) { expect not above.may_cover(mark) }

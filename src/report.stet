@@ -136,17 +136,9 @@ fn ranking_section(study: Study) -> Text {
   today = Worst(study.faults.flat_map(fault => fault.points.map(along => along.depth)))
   points = today.points.with_noun("fault point", "fault points")
   var section = Section("New sites (today the worst depth is {today.depth}, at {points})")
-  for index, prospect in study.ranking {
-    site = study.sites[prospect.site]
-    section.add_row([
-      right("Rank", "{index + 1}"),
-      left("Site", site.name),
-      right("x", units.write(site.point.x)),
-      right("y", units.write(site.point.y)),
-      right("Worst depth", "{prospect.worst.depth}"),
-      right("Points at worst", "{prospect.worst.points}"),
-      right("Points deepened", "{prospect.points_deepened}"),
-    ])
+  for index, site in study.sites {
+    deepened = right("Points deepened", "{site.points_deepened}")
+    section.add_row(site_row(right("Rank", "{index + 1}"), site.place, site.worst, deepened))
   }
 
   section.write()
@@ -157,19 +149,25 @@ fn plan_section(study: Study, plan: Plan) -> Text {
   verdict = if plan.is_best { "the best" } else { "perhaps not the best" }
   var section = Section("Plan: {stations}, {verdict} of up to {plan.limit}")
   for index, step in plan.steps {
-    site = study.sites[study.ranking[step.site].site]
-    section.add_row([
-      right("Step", "{index + 1}"),
-      left("Site", site.name),
-      right("x", units.write(site.point.x)),
-      right("y", units.write(site.point.y)),
-      right("Worst depth", "{step.outcome.worst.depth}"),
-      right("Points at worst", "{step.outcome.worst.points}"),
-      right("Points not safe", "{step.outcome.points_not_safe}"),
-    ])
+    place = study.sites[step.site].place
+    not_safe = right("Points not safe", "{step.outcome.points_not_safe}")
+    section.add_row(site_row(right("Step", "{index + 1}"), place, step.outcome.worst, not_safe))
   }
 
   section.write()
+}
+
+// The ranking and the plan differ only in their first and last columns.
+fn site_row(take first: Entry, site: Place, once_built: Worst, take last: Entry) -> List<Entry> {
+  [
+    first,
+    left("Site", site.name),
+    right("x", units.write(site.point.x)),
+    right("y", units.write(site.point.y)),
+    right("Worst depth", "{once_built.depth}"),
+    right("Points at worst", "{once_built.points}"),
+    last,
+  ]
 }
 
 fn planned_faults_section(study: Study, plan: Plan) -> Text {

@@ -4,7 +4,7 @@ import ./faults { Fault }
 import ./places { Place, positions }
 import ./plane { Point }
 import ./plans { Limit, Plan }
-import ./ranking { Prospect }
+import ./ranking { RankedSite }
 import ./regions { Region }
 import ./survey
 import ./terms { Spot }
@@ -12,12 +12,11 @@ import ./terms { Spot }
 // Only `Study.new` makes one, so its claims cover all that the report and the map are given.
 pub type Study {
   pub readonly stations: List<Place>,
-  pub readonly sites: List<Place>,
+  pub readonly sites: List<RankedSite>,  // Best first. A site is known by its index here.
   pub readonly failures: Size,
   pub readonly regions: List<Region>,
   pub readonly faults: List<Fault>,
-  pub readonly ranking: List<Prospect>,
-  pub readonly plan: Plan?,  // It knows each site by its position in the ranking.
+  pub readonly plan: Plan?,
 }
   claim regions.are_regions(positions(@stations), @regions)
 
@@ -30,21 +29,16 @@ pub fn Study.new(
 ) -> Study {
   require sites.is_empty() or not fault_rows.is_empty()
   require build is none or not sites.is_empty()
-  claim result.stations == stations and result.sites == sites and result.failures == failures
+  claim result.stations == stations and result.failures == failures
   claim faults.are_faults_of(fault_rows, result.faults)
   claim every fault in result.faults { faults.is_assessed(positions(stations), fault, failures) }
-  claim ranking.is_ranking(
-    positions(stations),
-    positions(fault_rows),
-    positions(sites),
-    result.ranking,
-  )
+  claim ranking.is_ranking(positions(stations), positions(fault_rows), sites, result.sites)
   claim result.plan?.limit == build
   claim if result.plan is some(plan) {
     any planner: Planner {
       planner.stations == positions(stations)
         and planner.fault_points == positions(fault_rows)
-        and planner.sites == result.ranking.map(prospect => sites[prospect.site].point)
+        and planner.sites == result.sites.map(site => site.place.point)
         and planner.failures == failures
         and plans.is_true(planner, result.faults, plan)
     }
@@ -52,24 +46,23 @@ pub fn Study.new(
 
   (network, fault_points) = (places.points(stations), places.points(fault_rows))
   assessed = faults.assess(network, fault_rows, failures)
-  ranked: List<Prospect> = if sites.is_empty() {
+  ranked: List<RankedSite> = if sites.is_empty() {
     []
   } else {
-    ranking.rank(network, fault_points, places.points(sites))
+    ranking.rank(network, fault_points, sites)
   }
 
   plan = build.map(limit => {
-    best_first = ranked.map(prospect => sites[prospect.site].point)
+    best_first = ranked.map(site => site.place.point)
     Plan(Planner { stations: network, fault_points, sites: best_first, failures }, assessed, limit)
   })
 
   Study {
     stations,
-    sites,
+    sites: ranked,
     failures,
     regions: regions.nested(network),
     faults: assessed,
-    ranking: ranked,
     plan,
   }
 }
