@@ -1,6 +1,7 @@
 // The key to the map, drawn from its own top left corner.
 import markup
 import ./faults { Standing }
+import ./highlight { Highlight }
 import ./shapes
 import ./study { Study }
 import ./viewport { Pixel }
@@ -26,8 +27,7 @@ pub fn draw(study: Study) -> List<Html> {
     }
   }
 
-  if not study.sites.is_empty() {
-    meaning = if study.plan is none { "Best new site" } else { "Planned site" }
+  if Highlight.of(study)?.meaning is some(meaning) {
     add_row(edit rows, meaning, at => shapes.site(at, is_highlighted: true))
     add_row(edit rows, "Other site", at => shapes.site(at, is_highlighted: false))
   }

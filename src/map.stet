@@ -1,6 +1,7 @@
 // Draws a study as an SVG map.
 import markup
 import ./faults { Fault, Standing }
+import ./highlight { Highlight }
 import ./legend
 import ./names { Feature, Layout }
 import ./places
@@ -139,26 +140,18 @@ fn draw_fault_points(study: Study, view: Viewport, standing: Standing) -> List<H
   parts
 }
 
-// The planned sites, or else the best one, are highlighted and drawn last, so that no other site
-// covers them.
+// The highlighted sites are drawn last, so that no other site covers them.
 fn draw_sites(study: Study, view: Viewport) -> List<Html> {
-  if study.sites.is_empty() { return [] }
-  highlighted: List<Size> = if study.plan is some(plan) {
-    plan.steps.map(step => step.site)
-  } else {
-    [0]
-  }
-
+  highlighted = Highlight.of(study)?.sites else return []
   var parts = List<Html>()
   for index in reverse 0..study.sites.size {
-    if not highlighted.has(index) {
+    if not highlighted.any(site => site.index == index) {
       parts.push(draw_site(study, view, index, is_highlighted: false))
     }
   }
 
-  for step, index in reverse highlighted {
-    detail = if study.plan is none { "" } else { ", step {step + 1}" }
-    parts.push(draw_site(study, view, index, is_highlighted: true, detail))
+  for site in reverse highlighted {
+    parts.push(draw_site(study, view, site.index, is_highlighted: true, site.detail))
   }
 
   parts
