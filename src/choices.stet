@@ -9,7 +9,7 @@ import ./worst { Worst }
 
 part proofs/choices
 
-// The sites are in the order of today's ranking, and each is known by its position there.
+// The sites are in the order of today's ranking, and each is known by its index there.
 pub data Planner { stations: [Point], fault_points: [Point], sites: [Point], failures: Size }
   where not fault_points.is_empty()
 
@@ -22,6 +22,7 @@ pub spec fn Planner.is_set(self, set: [Size]) -> Bool {
   set.all_distinct(site => site) and every site in set { site < @sites.size }
 }
 
+// Where these sites are on the ground.
 pub spec fn Planner.positions(self, set: [Size]) -> [Point] {
   set.map(site => @sites.get(site) else Point { x: 0, y: 0 })
 }

@@ -74,7 +74,7 @@ fn least_distance(run: [Node], patch: Patch, limit: F64) -> F64 {
   least_distance(run[middle + 1..], patch, least_distance(run[..middle], patch, least))
 }
 
-// Whether any line but the one at this position comes nearer to the patch than `reach`.
+// Whether any line but the one at this index comes nearer to the patch than `reach`.
 pub fn Lines.has_other_within(self, line: Size, patch: Patch, reach: F64) -> Bool {
   has_other(@nodes, line, patch, reach)
 }

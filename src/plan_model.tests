@@ -3,7 +3,7 @@ import ./model { Cell, Cells, Failures, FewCells }
 
 type SiteCells = List<Cell> where it.size <= 6
 
-// The sites are in the order of the ranking, and a set lists positions in it.
+// The sites are in the order of the ranking, and a set lists indexes in it.
 pub data Case { stations: Cells, fault_points: FewCells, sites: SiteCells, failures: Failures }
 
 pub fn Case.depths(self, set: [Size]) -> List<Int> {

@@ -4,7 +4,7 @@ import ./plane { Point }
 import ./survey { Outage }
 import ./terms
 
-// `first` and `last` are positions among the fault's points. The depth and the outages are those of
+// `first` and `last` are indexes of the fault's points. The depth and the outages are those of
 // every point from the one to the other.
 pub data Stretch { first: Size, last: Size, depth: Size, outages: [Outage] }
 

@@ -26,7 +26,7 @@ pub type Survey {
   claim has_every_weak_start(@fan.stations, @fan.center, @depth, @weak_starts)
   claim if @weak_starts.is_empty() { @depth == @fan.stations.size }
 
-// The stations that fail, by their positions in the list of stations, in rising order.
+// The stations that fail, by their indexes in the list of stations, in rising order.
 pub type Outage = List<Size>
 
 // A point stays surrounded whenever fewer stations than its depth fail, and no more may.

@@ -76,7 +76,7 @@ pub spec fn are_depths(stations: [Point], points: [Point], depths: [Size]) -> Bo
   depths.size == points.size and every i, point in points { depths[i] == depth(stations, point) }
 }
 
-// Whether these are positions in the list of stations, in rising order and so with no repeats.
+// Whether these are indexes in the list of stations, in rising order and so with no repeats.
 pub spec fn names_stations_once(stations: [Point], failed: [Size]) -> Bool {
   every i, index in failed { index < stations.size and (i == 0 or failed[i - 1] < index) }
 }

@@ -43,9 +43,9 @@ spec fn is_outline(edges: [HalfPlane]) -> Bool {
   is_by_angle(edges) and every index in 0..edges.size { is_inside(edges, corner_at(edges, index)) }
 }
 
-spec fn belongs_at(edges: [HalfPlane], line: HalfPlane, position: Int) -> Bool {
-  0 <= position <= edges.size
-    and every index, edge in edges { is_earlier(edge, line) == (index < position) }
+spec fn belongs_at(edges: [HalfPlane], line: HalfPlane, slot: Int) -> Bool {
+  0 <= slot <= edges.size
+    and every index, edge in edges { is_earlier(edge, line) == (index < slot) }
 }
 
 spec fn are_lost(edges: [HalfPlane], kept: HalfPlane, first: Int, last: Int) -> Bool {

@@ -136,7 +136,7 @@ proof fn exposure_takes_half_turn(stations: [Point], failed: [Size], point: Poin
   }
 }
 
-// The positions of the stations in a half turn.
+// The indexes of the stations in a half turn.
 spec fn half_turn_members(stations: [Point], point: Point, start: Offset) -> [Int] {
   claim result.size == half_turn_count(stations, point, start)
   claim every index in result {
