@@ -130,34 +130,48 @@ pub fn Planner.best_set(self, limit: Size) -> Choice {
   claim @is_choice(result) and result.sites.size <= limit
   claim @is_unbeaten(result.sites, limit)
 
-  if limit >= 2 {
-    ahead = Forecast(@stations, @fault_points, @sites, limit)
-    deciding = @deciding_points(ahead.depths(), limit)
-    points = deciding.map(i => @fault_points[i])
-    narrowed = Planner { ..self, fault_points: points }
-    best = narrowed.best_superset([], ahead.only_for(deciding, points))
-    proof rising_sets_are_enough(narrowed, best, limit)
-    proof deciding_points_are_enough(self, narrowed, best, limit)
-    return best
-  }
-
-  // A forecast has a count for every site at every point, and here there may be very many sites.
-  depths = parallel.map(@fault_points, point => Survey(@stations, point).depth)
-  proof one_step_is_best(self, limit)
-  @extended(@choice([], depths), limit)
+  // A forecast makes each set quick to try, but holds a count for every site at every point. If
+  // the sites are only tried singly, there may be far too many of them for that.
+  if limit <= 1 { @best_by_surveys(limit) } else { @best_by_forecast(limit) }
 }
 
-// The positions of the fault points that can count in the figures for a set of up to `limit` sites.
-// The others are safe, and too deep ever to be the worst, since a site adds at most 1 to a depth.
-fn Planner.deciding_points(self, depths: [Size], limit: Size) -> List<Size> {
-  proved require terms.are_depths(@stations, @fault_points, depths)
-  claim every i in result { i < @fault_points.size }
-  claim result.map(i => @fault_points[i]) == points_that_decide(self, limit)
+fn Planner.best_by_surveys(self, limit: Size) -> Choice {
+  proved require limit <= 1
+  claim @is_choice(result) and result.sites.size <= limit
+  claim @is_unbeaten(result.sites, limit)
 
+  proof one_step_is_best(self, limit)
+  @extended(@choice([], @fault_points, @depths_today()), limit)
+}
+
+fn Planner.best_by_forecast(self, limit: Size) -> Choice {
+  proved require limit > 0
+  claim @is_choice(result) and result.sites.size <= limit
+  claim @is_unbeaten(result.sites, limit)
+
+  points = @deciding_points(limit)
+  proof deciding_points_are_enough(self, limit)
+  best = @best_superset([], Forecast(@stations, points, @sites, limit))
+  proof rising_sets_are_enough(self, best, limit)
+  best
+}
+
+fn Planner.depths_today(self) -> List<Size> {
+  claim terms.are_depths(@stations, @fault_points, result)
+
+  parallel.map(@fault_points, point => Survey(@stations, point).depth)
+}
+
+// The fault points that can count in the figures for a set of up to `limit` sites. The others are
+// safe, and too deep ever to be the worst, since a site adds at most 1 to a depth.
+fn Planner.deciding_points(self, limit: Size) -> List<Point> {
+  claim result == points_that_decide(self, limit)
+
+  depths = @depths_today()
   deepest = max(Worst(depths).depth + limit, @failures)
-  var deciding = List<Size>()
-  for done, depth in depths {
-    if depth <= deepest { deciding.push(done) }
+  var deciding = List<Point>()
+  for index, point in @fault_points {
+    if depths[index] <= deepest { deciding.push(point) }
   }
 
   deciding
@@ -175,7 +189,7 @@ fn Planner.best_superset(self, built: [Size], ahead: Forecast) -> Choice {
     room = min(ahead.room, @sites.size - site) - 1
     proof one_more_site(self, built, site)
     best = if room == 0 {
-      @choice(built + [site], ahead.depths_with(site))
+      @choice(built + [site], ahead.fault_points, ahead.depths_with(site))
     } else {
       @best_superset(built + [site], ahead.with_site(site, room))
     }
@@ -185,22 +199,24 @@ fn Planner.best_superset(self, built: [Size], ahead: Forecast) -> Choice {
     best
   })
 
-  found.push(@choice(built, ahead.depths()))
+  found.push(@choice(built, ahead.fault_points, ahead.depths()))
   chosen = found.min_by(choice => (choice.outcome.key(), choice.sites.size, choice.sites[..]))
     else panic("the built sites are a set")
   proof best_of_branches(self, built, first, built.size + ahead.room, found, chosen)
   chosen
 }
 
-fn Planner.choice(self, sites: [Size], depths: [Size]) -> Choice {
-  proved require @is_set(sites)
-  proved require terms.are_depths(@stations + @positions(sites), @fault_points, depths)
+// `depths` are those of `points` once the sites are built. The points needn't be all the fault
+// points, so long as they give the same figures.
+fn Planner.choice(self, sites: [Size], points: [Point], depths: [Size]) -> Choice {
+  proved require @is_set(sites) and give_true_figures(self, points, sites.size)
+  proved require terms.are_depths(@stations + @positions(sites), points, depths)
   claim result.sites == sites and @is_choice(result)
 
   outcome = Outcome(depths, @failures)
   proof outcomes.depths_give_figures(
     @stations + @positions(sites),
-    @fault_points,
+    points,
     depths,
     @failures,
     outcome,

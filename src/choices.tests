@@ -42,7 +42,7 @@ test "a point is left out of the search only if it's safe and can't become the w
   sites = [at(20, 5), at(20, 5)]
   for (failures, deciding, points_not_safe) in [(0, 2, 0), (3, 3, 3), (4, 4, 4)] {
     planner = Planner { stations, fault_points, sites, failures }
-    expect planner.deciding_points([0, 2, 3, 4], 2).size == deciding
+    expect planner.deciding_points(2) == fault_points[..deciding]
     expect planner.best_set(2).outcome
       == Outcome { worst: Worst { depth: 2, points: 2 }, points_not_safe }
   }

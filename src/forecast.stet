@@ -6,7 +6,7 @@
 import parallel
 import ./fan { Fan, half_turn_count }
 import ./plane { Offset, Point }
-import ./survey { Survey }
+import ./survey
 import ./terms
 
 part proofs/forecast
@@ -53,10 +53,14 @@ pub fn Forecast.new(
     and result.sites == sites
   claim result.built.is_empty() and result.room == room and result.next_site == 0
 
+  by_point = parallel.map(fault_points, point => {
+    around = Fan(stations, point)
+    (counts_past(around, sites), Weakness(around, sites, room))
+  })
+
   // The counts are found by point, but read many times over by site.
-  by_point = parallel.map(fault_points, point => counts_past(stations, point, sites))
-  counts = parallel.filled_by(sites.size, site => by_point.map(row => row[site]))
-  weaknesses = parallel.map(fault_points, point => Weakness(stations, point, sites, room))
+  counts = parallel.filled_by(sites.size, site => by_point.map(((row, _)) => row[site]))
+  weaknesses = by_point.map(((_, weakness)) => weakness)
   Forecast {
     stations,
     fault_points,
@@ -69,12 +73,12 @@ pub fn Forecast.new(
   }
 }
 
-fn counts_past(stations: [Point], point: Point, sites: [Point]) -> List<Size> {
-  claim are_counts_past(stations, point, sites, result)
+fn counts_past(around: Fan, sites: [Point]) -> List<Size> {
+  claim are_counts_past(around.stations, around.center, sites, result)
 
-  around = Fan(stations, point)
   sites.map(site => {
-    if site == point { stations.size } else { around.count_half_turn(point.to(site)) }
+    spoke = around.center.to(site)
+    if spoke.is_zero() { around.stations.size } else { around.count_half_turn(spoke) }
   })
 }
 
@@ -82,24 +86,6 @@ pub fn Forecast.depths(self) -> List<Size> {
   claim terms.are_depths(@stations + @built, @fault_points, result)
 
   @weaknesses.map(weakness => weakness.depth)
-}
-
-// The forecast for just the fault points at these positions, which are `points`.
-pub fn Forecast.only_for(self, positions: [Size], points: [Point]) -> Forecast {
-  proved require points.size == positions.size
-  proved require every i, position in positions {
-    position < @fault_points.size and points[i] == @fault_points[position]
-  }
-
-  claim result.stations == @stations and result.fault_points == points and result.sites == @sites
-  claim result.built == @built and result.room == @room and result.next_site == @next_site
-
-  Forecast {
-    ..self,
-    fault_points: points,
-    counts_today: Frozen.of(@counts_today.map(counts => positions.map(i => counts[i]))),
-    weaknesses: positions.map(i => @weaknesses[i]),
-  }
 }
 
 // The depths if one more site were built. This is much quicker than `with_site`.
@@ -131,18 +117,22 @@ pub fn Forecast.with_site(self, site: Size, room: Size) -> Forecast {
   Forecast { ..self, built: @built + [@sites[site]], room, next_site: site + 1, weaknesses }
 }
 
-fn Weakness.new(stations: [Point], point: Point, sites: [Point], room: Size) -> Weakness {
-  claim result.point == point and is_weakness(stations, sites, room, result)
+fn Weakness.new(around: Fan, sites: [Point], room: Size) -> Weakness {
+  claim result.point == around.center and is_weakness(around.stations, sites, room, result)
 
-  today = Survey(stations, point)
+  (stations, point) = (around.stations, around.center)
   var half_turns =
-    today.fan.spokes.map(start => HalfTurn { start, count: today.fan.count_half_turn(start) })
-  prove every i, spoke in today.fan.spokes { half_turns[i].start == spoke }
-  prove every station in stations { station == point or today.fan.spokes.has(point.to(station)) }
-  proof all_starts(stations, point, today.fan.spokes, half_turns)
-  proof stand_ins_are_enough(stations, point, sites, today.depth + room, half_turns)
-  keep_needed(edit half_turns, point, sites, today.depth, room)
-  Weakness { point, depth: today.depth, half_turns }
+    around.spokes.map(start => HalfTurn { start, count: around.count_half_turn(start) })
+  prove every i, spoke in around.spokes { half_turns[i].start == spoke }
+  prove every station in stations { station == point or around.spokes.has(point.to(station)) }
+  proof all_starts(stations, point, around.spokes, half_turns)
+
+  // If there are no spokes, all the stations are at the point itself.
+  depth = half_turns.min_by(turn => turn.count)?.count else stations.size
+  proof least_count_is_depth(stations, point, half_turns, depth)
+  proof stand_ins_are_enough(stations, point, sites, depth + room, half_turns)
+  keep_needed(edit half_turns, point, sites, depth, room)
+  Weakness { point, depth, half_turns }
 }
 
 fn keep_needed(

@@ -6,9 +6,19 @@ spec fn is_rising(planner: Planner, set: [Size]) -> Bool {
   }
 }
 
+// Whether these points give the same figures as all the fault points, for any set within the limit.
+spec fn give_true_figures(planner: Planner, points: [Point], limit: Int) -> Bool {
+  every set: List<Size> {
+    if set.size <= limit {
+      terms.figures(planner.stations + planner.positions(set), points, planner.failures)
+        == planner.figures(set)
+    }
+  }
+}
+
 spec fn is_forecast_for(planner: Planner, built: [Size], ahead: Forecast) -> Bool {
   ahead.stations == planner.stations
-    and ahead.fault_points == planner.fault_points
+    and give_true_figures(planner, ahead.fault_points, built.size + ahead.room)
     and ahead.sites == planner.sites
     and ahead.built == planner.positions(built)
     and ahead.next_site == if built.last() is some(last) { last + 1 } else { 0 }
@@ -261,18 +271,16 @@ proof fn deep_points_never_count(
   prove terms.worst_depth(network, shallow) == terms.worst_depth(network, points)
 }
 
-proof fn deciding_points_are_enough(planner: Planner, narrowed: Planner, best: Choice, limit: Int) {
-  require narrowed.stations == planner.stations, narrowed.sites == planner.sites
-  require narrowed.failures == planner.failures
-  require narrowed.fault_points == points_that_decide(planner, limit)
-  require narrowed.is_choice(best),
-    best.sites.size <= limit,
-    narrowed.is_unbeaten(best.sites, limit)
-  claim planner.is_choice(best) and planner.is_unbeaten(best.sites, limit)
+proof fn deciding_points_are_enough(planner: Planner, limit: Int) {
+  claim give_true_figures(planner, points_that_decide(planner, limit), limit)
 
+  deciding = points_that_decide(planner, limit)
   deepest = max(terms.worst_depth(planner.stations, planner.fault_points) + limit, planner.failures)
   prove every set: List<Size> {
-    if set.size <= limit { narrowed.figures(set) == planner.figures(set) }
+    if set.size <= limit {
+      terms.figures(planner.stations + planner.positions(set), deciding, planner.failures)
+        == planner.figures(set)
+    }
   } by {
     deep_points_never_count(
       planner.stations,

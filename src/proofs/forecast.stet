@@ -105,6 +105,16 @@ proof fn all_starts(stations: [Point], point: Point, spokes: [Offset], half_turn
   claim every station in stations { station == point or has_start(half_turns, point.to(station)) }
 }
 
+proof fn least_count_is_depth(stations: [Point], point: Point, half_turns: [HalfTurn], least: Int) {
+  require are_counted(stations, point, half_turns), every turn in half_turns { turn.count >= least }
+  require every station in stations { station == point or has_start(half_turns, point.to(station)) }
+  require least == stations.size or any turn in half_turns { turn.count == least }
+  claim terms.depth(stations, point) == least
+
+  emptiest = half_turns.first_where(turn => turn.count == least)?.start
+  survey.least_half_turn_is_depth(stations, point, emptiest else Offset { x: 1, y: 0 }, least)
+}
+
 // Counts only rise, and the depth rises by no more than the room falls. So a half turn that was
 // dropped never matters again. A stand-in only gains the site if the half turn that it's for does.
 proof fn starts_carry_over(

@@ -61,7 +61,7 @@ spec fn side_past(start: Offset) -> Side {
   Side { x: -start.y * (1 << 124) - start.x, y: start.x * (1 << 124) - start.y }
 }
 
-proof fn least_half_turn_is_depth(stations: [Point], point: Point, start: Offset, depth: Int) {
+pub proof fn least_half_turn_is_depth(stations: [Point], point: Point, start: Offset, depth: Int) {
   require no_half_turn_is_below(stations, point, depth)
   require not start.is_zero(), half_turn_count(stations, point, start) <= depth
   claim terms.has_depth(stations, point, depth) and terms.depth(stations, point) == depth
