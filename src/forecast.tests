@@ -33,7 +33,7 @@ test "depths match measuring again after each site, at any scale" (
 // n sites in 2n ways, so there's no call for more, however many stations there are.
 fn expect_few_half_turns(forecast: Forecast) {
   site = forecast.built.size
-  if site == forecast.sites.size or forecast.room < 3 { return }
+  if site == forecast.sites.size or forecast.room < room_to_compare { return }
   for weakness in forecast.weaknesses {
     expect weakness.half_turns.size <= 2 * (forecast.sites.size - site)
   }
@@ -48,5 +48,8 @@ test "with room for several more sites, the work goes by the sites and not the s
 ) {
   stations = model.place_all(cells)
   (points, sites) = (model.place_all(point_cells), model.place_all(site_cells))
-  expect_few_half_turns(Forecast(stations, points, sites, each(3, 9)))
+  expect_few_half_turns(Forecast(stations, points, sites, each(room_to_compare, 9)))
 }
+
+// That test follows the constant, so it would still pass if a higher one made plans slow again.
+expect room_to_compare <= 3

@@ -14,7 +14,13 @@ spec fn are_counts_past(stations: [Point], point: Point, sites: [Point], counts:
 spec fn is_weakness(network: [Point], sites: [Point], room: Int, weakness: Weakness) -> Bool {
   weakness.depth == terms.depth(network, weakness.point)
     and are_counted(network, weakness.point, weakness.half_turns)
-    and has_all_below(network, weakness.point, sites, weakness.depth + room, weakness.half_turns)
+    and has_stand_ins_below(
+      network,
+      weakness.point,
+      sites,
+      weakness.depth + room,
+      weakness.half_turns,
+    )
 }
 
 spec fn are_counted(network: [Point], point: Point, half_turns: [HalfTurn]) -> Bool {
@@ -23,7 +29,8 @@ spec fn are_counted(network: [Point], point: Point, half_turns: [HalfTurn]) -> B
   }
 }
 
-spec fn has_all_below(
+// Whether each half turn that starts past a station, and holds fewer than `limit`, has a stand-in.
+spec fn has_stand_ins_below(
   network: [Point],
   point: Point,
   sites: [Point],
@@ -130,7 +137,7 @@ proof fn starts_carry_over(
   require are_counted(network + [site], before.point, half_turns)
   require every turn in before.half_turns { has_start(half_turns, turn.start) }
   require site == before.point or has_start(half_turns, before.point.to(site))
-  claim has_all_below(network + [site], before.point, later, depth + room, half_turns)
+  claim has_stand_ins_below(network + [site], before.point, later, depth + room, half_turns)
 }
 
 // A stand-in's own stand-in does as well.
@@ -141,10 +148,10 @@ proof fn stand_ins_are_enough(
   limit: Int,
   all: [HalfTurn],
 ) {
-  require are_counted(network, point, all), has_all_below(network, point, sites, limit, all)
+  require are_counted(network, point, all), has_stand_ins_below(network, point, sites, limit, all)
   claim every kept: List<HalfTurn> {
     if are_stand_ins(kept, point, sites, limit, all) {
-      are_counted(network, point, kept) and has_all_below(network, point, sites, limit, kept)
+      are_counted(network, point, kept) and has_stand_ins_below(network, point, sites, limit, kept)
     }
   }
 }
