@@ -203,7 +203,8 @@ fn Weakness.depth_with(
     return @depth
   }
 
-  proof site_deepens(stations + built, self, site)
+  proof stand_ins_cover_emptiest(stations + built, self, site)
+  proof survey.depth_rises(stations + built, @point, site)
   @depth + 1
 }
 

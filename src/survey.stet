@@ -167,16 +167,17 @@ pub fn Survey.depth_with(self, site: Point) -> Size {
 
   spoke = @fan.center.to(site)
   if @weak_starts.first_where(start => not start.half_turn_has(spoke)) is some(missed) {
-    proof site_misses(self, site, missed)
+    proof depth_stays(@fan.stations, @fan.center, site, missed)
     return @depth
   }
 
   // The site also starts a half turn of its own, which it isn't in.
   if not spoke.is_zero() and @fan.count_half_turn(spoke) == @depth {
-    proof site_misses(self, site, spoke)
+    proof depth_stays(@fan.stations, @fan.center, site, spoke)
     return @depth
   }
 
-  proof site_deepens(self, site)
+  proof weak_starts_cover_emptiest(self, site)
+  proof depth_rises(@fan.stations, @fan.center, site)
   @depth + 1
 }

@@ -84,26 +84,18 @@ spec fn has_start(half_turns: [HalfTurn], start: Offset) -> Bool {
   any turn in half_turns { turn.start == start }
 }
 
-proof fn site_deepens(network: [Point], weakness: Weakness, site: Point) {
-  spec point = weakness.point
-
+// An emptiest half turn's stand-in is as empty, and only holds the site if that half turn does.
+proof fn stand_ins_cover_emptiest(network: [Point], weakness: Weakness, site: Point) {
   require is_weakness(network, [site], 1, weakness)
   require every turn in weakness.half_turns {
-    turn.count != weakness.depth or turn.start.half_turn_has(point.to(site))
+    turn.count != weakness.depth or turn.start.half_turn_has(weakness.point.to(site))
   }
 
-  require site == point or half_turn_count(network, point, point.to(site)) != weakness.depth
+  claim survey.is_in_all_emptiest(network, weakness.point, site)
 
-  claim terms.depth(network + [site], point) == weakness.depth + 1
-
-  prove every station in network {
-    station == point or half_turn_count(network + [site], point, point.to(station)) > weakness.depth
-  } by {
-    survey.no_half_turn_is_shallower(network, point, point.to(station))
+  prove every turn in weakness.half_turns { turn.count >= weakness.depth } by {
+    survey.no_half_turn_is_shallower(network, weakness.point, turn.start)
   }
-
-  survey.no_half_turn_is_shallower(network, point, point.to(site))
-  survey.depth_rises(network, point, site)
 }
 
 proof fn all_starts(stations: [Point], point: Point, spokes: [Offset], half_turns: [HalfTurn]) {

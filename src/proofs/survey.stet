@@ -116,47 +116,6 @@ spec fn is_covered(
     or any start in starts { start.has_angle_of(spoke) }
 }
 
-// A site leaves the depth as it is if it misses one of the emptiest half turns.
-proof fn site_misses(survey: Survey, site: Point, start: Offset) {
-  require not start.is_zero(), not start.half_turn_has(survey.fan.center.to(site))
-  require half_turn_count(survey.fan.stations, survey.fan.center, start) == survey.depth
-  claim terms.depth(survey.fan.stations + [site], survey.fan.center) == survey.depth
-
-  (stations, point) = (survey.fan.stations, survey.fan.center)
-  half_turn_counts_side(stations, point, start)
-
-  prove terms.has_depth(stations + [site], point, survey.depth)
-}
-
-proof fn site_deepens(survey: Survey, site: Point) {
-  require every start in survey.weak_starts { start.half_turn_has(survey.fan.center.to(site)) }
-  require site == survey.fan.center
-    or half_turn_count(survey.fan.stations, survey.fan.center, survey.fan.center.to(site))
-      != survey.depth
-  claim terms.depth(survey.fan.stations + [site], survey.fan.center) == survey.depth + 1
-
-  (stations, point) = (survey.fan.stations, survey.fan.center)
-  prove every station in stations {
-    if station != point {
-      half_turn_count(stations + [site], point, point.to(station)) > survey.depth
-    }
-  } by {
-    half_turn_counts_side(stations, point, point.to(station))
-    if survey.weak_starts.first_where(start => start.has_angle_of(point.to(station)))
-        is some(weak) {
-      plane.same_angle_same_half_turn(weak, point.to(station), point.to(site))
-    }
-  }
-
-  half_turn_counts_side(stations, point, point.to(site))
-  least_half_turn_is_depth(
-    stations + [site],
-    point,
-    survey.weak_starts.first() else east,
-    survey.depth + 1,
-  )
-}
-
 proof fn new_angle_comes_last(starts: [Offset], spoke: Offset) {
   require not spoke.is_zero(), starts.strictly_sorted((a, b) => a.is_before(b))
   require every start in starts { not start.is_zero() and not spoke.is_before(start) }
@@ -171,7 +130,34 @@ pub proof fn no_half_turn_is_shallower(stations: [Point], point: Point, start: O
   half_turn_counts_side(stations, point, start)
 }
 
-// These two say what a site does to the depth, where there's no survey at hand.
+// Whether the site is in all the emptiest half turns that start past a station.
+pub spec fn is_in_all_emptiest(stations: [Point], point: Point, site: Point) -> Bool {
+  every station in stations {
+    station == point
+      or half_turn_count(stations, point, point.to(station)) != terms.depth(stations, point)
+      or point.to(station).half_turn_has(point.to(site))
+  }
+}
+
+// Each of those has the angle of a weak start, and so holds whatever they all hold.
+proof fn weak_starts_cover_emptiest(survey: Survey, site: Point) {
+  require every start in survey.weak_starts { start.half_turn_has(survey.fan.center.to(site)) }
+  claim is_in_all_emptiest(survey.fan.stations, survey.fan.center, site)
+
+  (stations, point) = (survey.fan.stations, survey.fan.center)
+  prove every station in stations {
+    if station != point and half_turn_count(stations, point, point.to(station)) == survey.depth {
+      point.to(station).half_turn_has(point.to(site))
+    }
+  } by {
+    if survey.weak_starts.first_where(start => start.has_angle_of(point.to(station)))
+        is some(weak) {
+      plane.same_angle_same_half_turn(weak, point.to(station), point.to(site))
+    }
+  }
+}
+
+// A site leaves the depth as it is if it misses one of the emptiest half turns.
 pub proof fn depth_stays(stations: [Point], point: Point, site: Point, start: Offset) {
   require not start.is_zero(), not start.half_turn_has(point.to(site))
   require half_turn_count(stations, point, start) == terms.depth(stations, point)
@@ -182,19 +168,26 @@ pub proof fn depth_stays(stations: [Point], point: Point, site: Point, start: Of
   prove terms.has_depth(stations + [site], point, terms.depth(stations, point))
 }
 
+// A site adds 1 to the depth if it's in all the emptiest half turns that start past a station, and
+// the one that starts past the site itself isn't among the emptiest.
 pub proof fn depth_rises(stations: [Point], point: Point, site: Point) {
-  require every station in stations + [site] {
-    station == point
-      or half_turn_count(stations + [site], point, point.to(station)) > terms.depth(stations, point)
-  }
+  spec depth = terms.depth(stations, point)
 
-  claim terms.depth(stations + [site], point) == terms.depth(stations, point) + 1
+  require is_in_all_emptiest(stations, point, site)
+  require site == point or half_turn_count(stations, point, point.to(site)) != depth
 
-  depth = terms.depth(stations, point) + 1
+  claim terms.depth(stations + [site], point) == depth + 1
+
   terms.depth_exists(stations, point)
-  prove every side: Side { terms.count_on(side, stations + [site], point) >= depth } by {
-    no_side_is_below(stations + [site], point, depth, side)
+  prove every station in stations + [site] {
+    station == point or half_turn_count(stations + [site], point, point.to(station)) > depth
+  } by {
+    half_turn_counts_side(stations, point, point.to(station))
   }
 
-  prove terms.has_depth(stations + [site], point, depth)
+  prove every side: Side { terms.count_on(side, stations + [site], point) > depth } by {
+    no_side_is_below(stations + [site], point, depth + 1, side)
+  }
+
+  prove terms.has_depth(stations + [site], point, depth + 1)
 }
