@@ -18,13 +18,12 @@ pub type Survey {
   weak_starts: List<Offset>,
 }
   claim terms.has_depth(@fan.stations, @fan.center, @depth)
+  // Each is among the emptiest, which `depth_with` needs when it says that a site adds nothing.
   claim every start in @weak_starts {
     not start.is_zero() and half_turn_count(@fan.stations, @fan.center, start) == @depth
   }
-  claim every start in @weak_starts { @fan.spokes.has(start) }
-  claim @weak_starts.strictly_sorted((a, b) => a.is_before(b))
+  // None is left out, which `depth_with` needs when it says that a site adds to the depth.
   claim has_every_weak_start(@fan.stations, @fan.center, @depth, @weak_starts)
-  claim if @weak_starts.is_empty() { @depth == @fan.stations.size }
 
 // The stations that fail, by their indexes in the list of stations, in rising order.
 pub type Outage = List<Size>
@@ -58,14 +57,15 @@ pub fn Survey.new(stations: [Point], point: Point) -> Survey {
   fan = Fan(stations, point)
   var depth = stations.size, weak_starts = List<Offset>()
   for done, spoke in fan.spokes {
+    // The depth is the least count so far, and any weak start shows that some half turn has it.
     invariant 0 <= depth <= stations.size and (depth == stations.size or not weak_starts.is_empty())
     invariant every start in fan.spokes[..done] { half_turn_count(stations, point, start) >= depth }
+
+    // These two become the type's claims on `weak_starts`.
     invariant every start in weak_starts {
       not start.is_zero() and half_turn_count(stations, point, start) == depth
     }
 
-    invariant every start in weak_starts { fan.spokes[..done].has(start) }
-    invariant weak_starts.strictly_sorted((a, b) => a.is_before(b))
     invariant every seen in fan.spokes[..done] {
       is_covered(stations, point, depth, weak_starts, seen)
     }
@@ -76,11 +76,9 @@ pub fn Survey.new(stations: [Point], point: Point) -> Survey {
       weak_starts.clear()
     }
 
+    // Spokes at one angle start the same half turn, which `depth_with` needn't try twice.
     is_repeat = weak_starts.last() is some(previous) and previous.has_angle_of(spoke)
-    if count == depth and not is_repeat {
-      proof new_angle_comes_last(weak_starts, spoke)
-      weak_starts.push(spoke)
-    }
+    if count == depth and not is_repeat { weak_starts.push(spoke) }
   }
 
   prove every station in stations { station == point or fan.spokes.has(point.to(station)) }

@@ -65,6 +65,13 @@ spec fn are_outage_starts(fan: Fan, limit: Int, starts: [Offset]) -> Bool {
     }
 }
 
+proof fn new_angle_comes_last(starts: [Offset], spoke: Offset) {
+  require not spoke.is_zero(), starts.strictly_sorted((a, b) => a.is_before(b))
+  require every start in starts { not start.is_zero() and not spoke.is_before(start) }
+  require if starts.last() is some(last) { not last.has_angle_of(spoke) }
+  claim (starts + [spoke]).strictly_sorted((a, b) => a.is_before(b))
+}
+
 proof fn spokes_are_stations(fan: Fan) {
   claim every spoke in fan.spokes {
     any station in fan.stations { fan.center.to(station) == spoke }

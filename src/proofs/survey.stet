@@ -116,13 +116,6 @@ spec fn is_covered(
     or any start in starts { start.has_angle_of(spoke) }
 }
 
-proof fn new_angle_comes_last(starts: [Offset], spoke: Offset) {
-  require not spoke.is_zero(), starts.strictly_sorted((a, b) => a.is_before(b))
-  require every start in starts { not start.is_zero() and not spoke.is_before(start) }
-  require if starts.last() is some(last) { not last.has_angle_of(spoke) }
-  claim (starts + [spoke]).strictly_sorted((a, b) => a.is_before(b))
-}
-
 pub proof fn no_half_turn_is_shallower(stations: [Point], point: Point, start: Offset) {
   claim half_turn_count(stations, point, start) >= terms.depth(stations, point)
 
