@@ -123,9 +123,7 @@ fn Weakness.new(around: Fan, sites: [Point], room: Size) -> Weakness {
   (stations, point) = (around.stations, around.center)
   var half_turns =
     around.spokes.map(start => HalfTurn { start, count: around.count_half_turn(start) })
-  prove every i, spoke in around.spokes { half_turns[i].start == spoke }
   prove every station in stations { station == point or around.spokes.has(point.to(station)) }
-  proof all_starts(stations, point, around.spokes, half_turns)
 
   // If there are no spokes, all the stations are at the point itself.
   depth = half_turns.min_by(turn => turn.count)?.count else stations.size

@@ -64,7 +64,7 @@ proof fn exact_corner_is_on_every_side(shape: Convex, side: Side, spot: Spot) {
 
   // Then every corner is on that side, so all are repeated, and the shape is just corner 0.
   prove every index in 0..edges.size { terms.is_on(side, spot, corner_at(edges, index)) } by {
-    repeats_run_on(edges, side, spot, 0, index)
+    repeats_run_on(edges, side, spot, 0, index)  // It passes from corner 0 to each in turn.
   }
 
   prove distinct_corners(edges, edges.size).first() is none

@@ -98,12 +98,6 @@ proof fn stand_ins_cover_emptiest(network: [Point], weakness: Weakness, site: Po
   }
 }
 
-proof fn all_starts(stations: [Point], point: Point, spokes: [Offset], half_turns: [HalfTurn]) {
-  require half_turns.size == spokes.size, every i, spoke in spokes { half_turns[i].start == spoke }
-  require every station in stations { station == point or spokes.has(point.to(station)) }
-  claim every station in stations { station == point or has_start(half_turns, point.to(station)) }
-}
-
 proof fn least_count_is_depth(stations: [Point], point: Point, half_turns: [HalfTurn], least: Int) {
   require are_counted(stations, point, half_turns), every turn in half_turns { turn.count >= least }
   require every station in stations { station == point or has_start(half_turns, point.to(station)) }

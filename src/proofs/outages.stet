@@ -252,12 +252,6 @@ proof fn none_is_left_out(stations: [Point], point: Point, limit: Int, outages: 
       outage_includes_only_itself(stations, point, failed, outages[found])
     }
   }
-
-  prove every failed: List<Size> {
-    every outage in outages {
-      if terms.includes(failed, outage) { terms.is_exposed(stations, failed, point) }
-    }
-  }
 }
 
 proof fn outages_at_depth_are_smallest(

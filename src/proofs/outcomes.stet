@@ -26,9 +26,6 @@ proof fn halves_join(
   require both == first.joined(second)
   claim both.figures() == terms.figures(stations, points, failures)
 
-  unfold terms.figures(stations, points, failures)
-  unfold terms.figures(stations, points[..half], failures)
   unfold terms.figures(stations, points[half..], failures)
   prove points == points[..half] + points[half..]
-  prove both.worst.depth == terms.worst_depth(stations, points)
 }

@@ -223,6 +223,7 @@ proof fn side_is_deeper(stations: [Point], chords: [Chord], spot: Spot, depth: I
   prove every square: Side {
     if hull.is_square(square) and hull.are_off(square, others, spot) { false }
   } by {
+    // The square side has no station that this side lacks.
     prove every station in stations {
       if is_on(square, spot, spot_at(station)) { is_on(side, spot, spot_at(station)) }
     }
