@@ -29,9 +29,9 @@ test "a bad file is refused, and the line is named" {
   }
 }
 
-test "a damaged file is refused, or loses no row" (position: u8, byte: u8) {
+test "a damaged file is refused, or loses no row" (index: u8, byte: u8) {
   var input = copy "name,x,y\nA,1.5,-2\n\"B, b\",3e2,4\n".bytes
-  input[Int(position) % input.size] = byte
+  input[Int(index) % input.size] = byte
   text = input.utf8() else return
   places = parse(text, :unique) catch _ { return }
   expect places.size == 2
@@ -137,8 +137,8 @@ type MoreColumns = List<(Heading, u8)> where it.size <= 4
 
 test "more columns change nothing, unless one is a second name, x or y" (more: MoreColumns) {
   var header: List<Text> = ["name", "x", "y"], row: List<Text> = ["A", "1e-9", "2e-9"]
-  for (heading, position) in more {
-    column = Int(position) % (header.size + 1)
+  for (heading, index) in more {
+    column = Int(index) % (header.size + 1)
     header.insert(column, heading.typed)
     row.insert(column, "7")
   }
