@@ -11,22 +11,20 @@ import ./units
 import ./worst { Worst }
 
 pub fn write(study: Study, by_stretches: Bool) -> Text {
-  var sections: List<Text> = [
-    "{study.headline()}\n",
-    regions_section(study),
-    safe_ground_section(study),
-  ]
-  for fault in study.faults { sections.push(fault_section(study, fault, by_stretches)) }
-  if not study.sites.is_empty() { sections.push(ranking_section(study)) }
+  var text = "{study.headline()}\n"
+  regions_section(study).add_to(edit text)
+  safe_ground_section(study).add_to(edit text)
+  for fault in study.faults { fault_section(study, fault, by_stretches).add_to(edit text) }
+  if not study.sites.is_empty() { ranking_section(study).add_to(edit text) }
   if study.plan is some(plan) {
-    sections.push(plan_section(study, plan))
-    sections.push(planned_faults_section(study, plan))
+    plan_section(study, plan).add_to(edit text)
+    planned_faults_section(study, plan).add_to(edit text)
   }
 
-  sections.join("\n")
+  text
 }
 
-fn regions_section(study: Study) -> Text {
+fn regions_section(study: Study) -> Section {
   var section = Section("Nested regions")
   for region in study.regions {
     section.add_row([
@@ -37,7 +35,7 @@ fn regions_section(study: Study) -> Text {
     ])
   }
 
-  section.write()
+  section
 }
 
 fn shape(region: Region) -> Text {
@@ -48,17 +46,17 @@ fn shape(region: Region) -> Text {
   }
 }
 
-fn safe_ground_section(study: Study) -> Text {
-  region = study.safe_region() else return "Safe ground: none\n"
+fn safe_ground_section(study: Study) -> Section {
+  region = study.safe_region() else return Section("Safe ground: none")
   var section = Section("Safe ground: {shape(region)}")
   for corner in region.corners {
     section.add_row([left("x", units.write(corner.x)), left("y", units.write(corner.y))])
   }
 
-  section.write()
+  section
 }
 
-fn fault_section(study: Study, fault: Fault, by_stretches: Bool) -> Text {
+fn fault_section(study: Study, fault: Fault, by_stretches: Bool) -> Section {
   standing = faults.standing(fault.depth, study.failures)
   var section = Section("Fault {fault.name}: depth {fault.depth}, {standing.label}")
   if by_stretches {
@@ -77,7 +75,7 @@ fn fault_section(study: Study, fault: Fault, by_stretches: Bool) -> Text {
     }
   }
 
-  section.write()
+  section
 }
 
 fn locate_point(fault: Fault, index: Size) -> List<Entry> {
@@ -132,7 +130,7 @@ fn quote_if_needed(name: Str) -> Text {
   if name.has(',') or name.has('"') { `"` + name.replace(`"`, `""`) + `"` } else { name }
 }
 
-fn ranking_section(study: Study) -> Text {
+fn ranking_section(study: Study) -> Section {
   today = Worst(study.faults.flat_map(fault => fault.points.map(along => along.depth)))
   points = today.points.with_noun("fault point", "fault points")
   var section = Section("New sites (today the worst depth is {today.depth}, at {points})")
@@ -141,10 +139,10 @@ fn ranking_section(study: Study) -> Text {
     section.add_row(site_row(right("Rank", "{index + 1}"), site.place, site.worst, deepened))
   }
 
-  section.write()
+  section
 }
 
-fn plan_section(study: Study, plan: Plan) -> Text {
+fn plan_section(study: Study, plan: Plan) -> Section {
   stations = plan.steps.size.with_noun("new station", "new stations")
   verdict = if plan.is_best { "the best" } else { "perhaps not the best" }
   var section = Section("Plan: {stations}, {verdict} of up to {plan.limit}")
@@ -154,7 +152,7 @@ fn plan_section(study: Study, plan: Plan) -> Text {
     section.add_row(site_row(right("Step", "{index + 1}"), place, step.outcome.worst, not_safe))
   }
 
-  section.write()
+  section
 }
 
 // The ranking and the plan differ only in their first and last columns.
@@ -170,7 +168,7 @@ fn site_row(take first: Entry, site: Place, once_built: Worst, take last: Entry)
   ]
 }
 
-fn planned_faults_section(study: Study, plan: Plan) -> Text {
+fn planned_faults_section(study: Study, plan: Plan) -> Section {
   var section = Section("Faults with the plan")
   for index, fault in study.faults {
     planned = plan.faults[index]
@@ -184,5 +182,5 @@ fn planned_faults_section(study: Study, plan: Plan) -> Text {
     ])
   }
 
-  section.write()
+  section
 }

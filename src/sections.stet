@@ -1,8 +1,6 @@
 // A section of the report, which is a title and a table.
 import unicode { Align }
 
-const indent = "  "
-
 // A cell brings its column's heading and alignment, so that a column is defined in one place.
 pub type Entry { heading: Str, align: Align, text: Text }
 
@@ -38,23 +36,25 @@ pub fn Section.continue_row(edit self, take text: Text) {
   @rows.push(row)
 }
 
-pub fn Section.write(self) -> Text {
-  formatted = unicode.format_table(@rows, @alignments)
-  var text = ""
-  text.reserve(@title.size + 1 + formatted.size + indent.size * @rows.size)
-  text.add("{@title}\n")
-  for line in formatted.lines() { text.add("{indent}{line}\n") }
-  text
+// Adds a blank line and then the section. A report can be very long, so this saves copying it.
+pub fn Section.add_to(self, edit report: Text) {
+  report.add("\n{@title}\n")
+  for line in unicode.format_table(@rows, @alignments).lines() { report.add("  {line}\n") }
 }
-
-expect Section("Empty").write() == "Empty\n"
 
 test "cells line up under their headings, and no line ends in a space" {
   var section = Section("Title")
   section.add_row([right("Number", "1"), left("Word", "a"), left("Note", "first")])
   section.continue_row("second")
   section.add_row([right("Number", "22"), left("Word", "b"), left("Note", "")])
-  expect section.write() == """
+  var report = "Start\n"
+  Section("Empty").add_to(edit report)
+  section.add_to(edit report)
+  expect report == """
+    Start
+
+    Empty
+
     Title
       Number  Word  Note
            1  a     first
