@@ -50,7 +50,11 @@ pub fn parse(text: Str, names: Names) -> List<Place> {
       fail csv.ParseError { line: reader.line, kind: :wrong_cell_count }
     }
 
-    if count_positions(reader.row, x_column, y_column) > 1 { fail Problem.joined_rows(reader.line) }
+    has_several_lines = reader.row.any(cell => cell.has('\n'))
+    if has_several_lines and count_positions(reader.row, x_column, y_column) > 1 {
+      fail Problem.joined_rows(reader.line)
+    }
+
     name = read_name(reader, name_column)
     first_line = first_lines.get_or_insert(name, reader.line)
     if names is :unique and first_line != reader.line {
